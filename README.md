@@ -1,0 +1,3 @@
+# What the Discount Really Cost
+
+Shows a translator whether the matches that an agency discounted really took less effort.
