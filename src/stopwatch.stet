@@ -1,0 +1,55 @@
+// Measures working time. It knows nothing of segments, so their shapes can't affect the total.
+import ./events { Action, Event }
+
+pub type Seconds = Int where it >= 0
+
+pub type Stopwatch {
+  pub readonly idle_limit: Seconds,  // the most that one pause between her actions can count for
+  pub readonly last_action: Moment? = none,  // none while she's in no segment
+  pub readonly worked: Seconds = 0,
+  pub readonly idle: Seconds = 0,  // the parts of pauses that were over the limit
+}
+
+pub fn Stopwatch.new(idle_limit: Seconds) -> Stopwatch {
+  claim result.worked == 0 and result.last_action is none
+
+  Stopwatch { idle_limit }
+}
+
+// Splits and merges aren't timed actions. If they were, one in a long pause would restart the
+// idle limit, and so add to the time worked.
+table is_timed(action: Action) -> Bool {
+  :visit(_) or :leave or :edit_text(_) or :confirm(_)       => true
+  :suggestion(_) or :auto_copy(_) or :split(_) or :merge(_) => false
+}
+
+// Returns the seconds that this event shows her to have worked since her last action. Events have
+// to come in order of time.
+pub fn Stopwatch.observe(edit self, event: Event) -> Seconds {
+  claim @worked == old @worked + result
+  claim result <= @idle_limit
+  claim if event.action is :split(_) | :merge(_) | :auto_copy(_) | :suggestion(_) {
+    result == 0 and self == old self
+  }
+
+  claim if old @last_action is none { result == 0 }
+  claim (@last_action is none) == match event.action {
+    :visit(_) => false
+    :leave => true
+    else => old @last_action is none
+  }
+
+  if not is_timed(event.action) { return 0 }
+  previous = @last_action else {
+    if event.action is :visit(_) { @last_action = event.at }
+    return 0
+  }
+
+  // Each time is cut to a whole second, and not each pause, so that no fractions are lost.
+  pause: Seconds = event.at.seconds() - previous.seconds()
+  counted = min(pause, @idle_limit)
+  @worked += counted
+  @idle += pause - counted
+  @last_action = if event.action is :leave { none } else { event.at }
+  counted
+}

@@ -1,0 +1,31 @@
+import ./events { InSegment, Merge }
+
+const visit: Action = :visit(InSegment { segment: "1" })
+const edit_text: Action = :edit_text(InSegment { segment: "1" })
+const merge: Action = :merge(Merge { left: "1", right: "2", into: "1" })
+
+// Returns the seconds worked and the seconds idle, for actions at these milliseconds.
+fn timed(actions: [(Int, Action)]) -> (Int, Int) {
+  var stopwatch = Stopwatch.new(60)
+  for (ms, action) in actions {
+    _ = stopwatch.observe(Event { at: Moment.from_ms(ms), action })
+  }
+
+  (stopwatch.worked, stopwatch.idle)
+}
+
+test "time runs from a visit until she leaves" {
+  expect timed([(0, edit_text), (5_000, visit), (25_000, :leave), (40_000, edit_text)]) == (20, 0)
+}
+
+test "a long pause counts only up to the limit" {
+  expect timed([(0, visit), (60_000, edit_text), (160_000, :leave)]) == (120, 40)
+}
+
+test "a merge neither shortens a pause nor extends the log" {
+  expect timed([(0, visit), (50_000, merge), (100_000, edit_text), (130_000, merge)]) == (60, 40)
+}
+
+test "fractions of a second add up" {
+  expect timed([(0, visit), (700, edit_text), (1_400, edit_text), (2_100, :leave)]) == (2, 0)
+}
