@@ -1,0 +1,129 @@
+// The editor's segments as they stand, and which sentences' words each of them holds.
+import ./events { InvalidEvent, Merge, Split }
+import ./quote { Quote, Words }
+
+// How far the translation of some words has come.
+pub type Status =
+  | unconfirmed
+  | copied     // filled in automatically, and not edited or confirmed since
+  | repairing  // copied and then edited, but not confirmed since
+  | confirmed  // later edits don't undo this, since they're review
+
+// Some or all of one sentence. `sentence` is its position in the quote.
+pub data Piece { sentence: Size, words: Words, status: Status = :unconfirmed }
+
+// A sentence with no words, such as "***", counts as one, so that it has a place and can take time.
+pub fn Piece.weight(self) -> Int { max(@words, 1) }
+
+// `start` and `end` are positions in the source text, counted by weight.
+pub data Segment { start: Int, end: Int, pieces: List<Piece> }
+
+pub fn Segment.overlaps(self, other: Segment) -> Bool { @start < other.end and other.start < @end }
+
+pub type Document { pub readonly segments: Map<Text, Segment> }
+  // Nothing gains or loses a word of any sentence, or moves one to another sentence.
+  claim every method {
+    every sentence: Int {
+      words_in(@segments, sentence) == words_in(old @segments, sentence)
+    }
+  }
+
+spec fn words_of(pieces: [Piece], sentence: Int) -> Int {
+  pieces.sum(piece => if piece.sentence == sentence { piece.words } else { 0 })
+}
+
+spec fn words_in(segments: Map<Text, Segment>, sentence: Int) -> Int {
+  segments.values().sum(segment => words_of(segment.pieces, sentence))
+}
+
+pub fn Document.new(quote: Quote) -> Document {
+  var segments = Map<Text, Segment>(), start = 0
+  for at, sentence in quote.sentences {
+    piece = Piece { sentence: at, words: sentence.words }
+    end = start + piece.weight()
+    segments[sentence.id] = Segment { start, end, pieces: [piece] }
+    start = end
+  }
+
+  Document { segments }
+}
+
+fn unknown(id: Str) -> InvalidEvent { InvalidEvent { reason: "there's no segment \"{id}\"" } }
+
+fn taken(id: Str) -> InvalidEvent {
+  InvalidEvent { reason: "there's already a segment \"{id}\"" }
+}
+
+pub fn Document.segment(self, id: Str) -> read Segment { @segments.get(id) else fail unknown(id) }
+
+pub fn Document.update_status(edit self, id: Str, next: fn(Status) -> Status) {
+  edit segment = @segments.get(id) else fail unknown(id)
+  for edit piece in segment.pieces { piece.status = next(piece.status) }
+}
+
+// Returns the pieces up to the given word, and those after it.
+fn cut(pieces: [Piece], after_word: Words) -> (List<Piece>, List<Piece>) {
+  claim every sentence: Int {
+    words_of(result.0, sentence) + words_of(result.1, sentence) == words_of(pieces, sentence)
+  }
+
+  var left = List<Piece>(), right = List<Piece>(), wanted: Words = after_word
+  for piece in pieces {
+    if wanted == 0 {
+      right.push(piece)
+    } else if piece.words <= wanted {
+      left.push(piece)
+      wanted -= piece.words
+    } else {
+      left.push(Piece { ..piece, words: wanted })
+      right.push(Piece { ..piece, words: piece.words - wanted })
+      wanted = 0
+    }
+  }
+
+  (left, right)
+}
+
+// Either half may keep the old segment's id.
+pub fn Document.split(edit self, split: Split) {
+  whole = @segment(split.segment)
+  words = whole.pieces.sum(piece => piece.words)
+  if not 0 < split.after_word < words {
+    fail InvalidEvent {
+      reason: "segment \"{split.segment}\" has {words.with_noun("word")}, "
+        + "so it can't be split after word {split.after_word}",
+    }
+  }
+
+  if split.left != split.segment and @segments.has(split.left) { fail taken(split.left) }
+  if split.right != split.segment and @segments.has(split.right) { fail taken(split.right) }
+  if split.left == split.right { fail taken(split.right) }
+
+  (left, right) = cut(whole.pieces, split.after_word)
+  middle = whole.start + left.sum(piece => piece.weight())
+  first = Segment { start: whole.start, end: middle, pieces: left }
+  second = Segment { start: middle, end: whole.end, pieces: right }
+  @segments.swap_remove(split.segment)
+  @segments[split.left] = first
+  @segments[split.right] = second
+}
+
+// The new segment may keep either of the old ids. Each piece keeps its own status.
+pub fn Document.merge(edit self, merge: Merge) {
+  left = @segment(merge.left)
+  right = @segment(merge.right)
+  if merge.left == merge.right or left.end != right.start {
+    fail InvalidEvent {
+      reason: "segment \"{merge.right}\" doesn't come straight after \"{merge.left}\"",
+    }
+  }
+
+  if merge.into != merge.left and merge.into != merge.right and @segments.has(merge.into) {
+    fail taken(merge.into)
+  }
+
+  merged = Segment { start: left.start, end: right.end, pieces: left.pieces + right.pieces }
+  @segments.swap_remove(merge.left)
+  @segments.swap_remove(merge.right)
+  @segments[merge.into] = merged
+}
