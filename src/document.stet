@@ -20,6 +20,10 @@ pub data Segment { start: Int, end: Int, pieces: List<Piece> }
 
 pub fn Segment.overlaps(self, other: Segment) -> Bool { @start < other.end and other.start < @end }
 
+pub fn Segment.has_same_span(self, other: Segment) -> Bool {
+  @start == other.start and @end == other.end
+}
+
 pub type Document { pub readonly segments: Map<Text, Segment> }
   // Nothing gains or loses a word of any sentence, or moves one to another sentence.
   claim every method {
@@ -59,6 +63,18 @@ pub fn Document.segment(self, id: Str) -> read Segment { @segments.get(id) else 
 pub fn Document.update_status(edit self, id: Str, next: fn(Status) -> Status) {
   edit segment = @segments.get(id) else fail unknown(id)
   for edit piece in segment.pieces { piece.status = next(piece.status) }
+}
+
+// A copy that she never touched is finished, since it's delivered as it stands.
+pub fn Document.unfinished_sentences(self) -> Set<Size> {
+  var unfinished = Set<Size>()
+  for _, segment in @segments {
+    for piece in segment.pieces {
+      if piece.status is :unconfirmed | :repairing { unfinished.add(piece.sentence) }
+    }
+  }
+
+  unfinished
 }
 
 // Returns the pieces up to the given word, and those after it.

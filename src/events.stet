@@ -5,7 +5,7 @@ import json { Json }
 // A segment is a row in the editor. At first there's one for each sentence, with the same id.
 pub data InSegment { segment: Text }
 
-type Similarity = Decimal(2) where it >= 0, "can't be negative"
+pub type Similarity = Decimal(2) where it >= 0, "can't be negative"
 
 pub data Suggestion { segment: Text, similarity: Similarity? }
 pub data AutoCopy { from: Text, to: Text }

@@ -1,4 +1,6 @@
-// Quotes for the other tests to share.
+// Quotes and logs for the other tests to share.
+import ./events { Action, AutoCopy, Event, InSegment, Merge, Split, Suggestion }
+import ./ledger { Ledger, Work }
 import ./quote { Quote }
 
 // Returns a quote at 0.10 a word, with the bands "new" (100%) and "fuzzy" (50%). Its sentences have
@@ -13,4 +15,34 @@ pub fn quote_of(sentences: [(Int, Str)]) -> Quote {
   quote.parse(
     "\{\"currency\":\"EUR\",\"word_rate\":0.1,\"bands\":{bands},\"sentences\":[{entries.join(",")}]}"
   )
+}
+
+// Reads an event in shorthand, such as "30 split 1 4 a b", whose first word is a time in seconds.
+pub fn event_of(shorthand: Str) -> Event {
+  words = shorthand.words().list()
+  action: Action = match words[1..] {
+    ["visit", segment] => :visit(InSegment { segment })
+    ["leave"] => :leave
+    ["edit", segment] => :edit_text(InSegment { segment })
+    ["confirm", segment] => :confirm(InSegment { segment })
+    ["suggest", segment] => :suggestion(Suggestion { segment, similarity: 100 })
+    ["copy", from, to] => :auto_copy(AutoCopy { from, to })
+    ["split", segment, after, left, right] =>
+      :split(Split { segment, after_word: number(after), left, right })
+    ["merge", left, right, into] => :merge(Merge { left, right, into })
+    else => panic("the shorthand is misspelled")
+  }
+
+  Event { at: Moment.from_seconds(number(words[0])), action }
+}
+
+fn number(text: Str) -> Int {
+  text.to_int() else panic("the shorthand needs a number here")
+}
+
+// Replays events in shorthand, separated by commas, with an idle limit of five minutes.
+pub fn work_of(job: Quote, log: Str) -> Work {
+  var ledger = Ledger.new(job, 300)
+  for shorthand in log.split(',') { ledger.apply(event_of(shorthand)) }
+  ledger.finish()
 }

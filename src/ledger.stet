@@ -1,0 +1,177 @@
+// Replays the editor's log, and keeps account of where each second of work went.
+import ./document { Document, Status }
+import ./events { Action, AutoCopy, Event, InvalidEvent }
+import ./quote { Quote }
+import ./stopwatch { Seconds, Stopwatch }
+import ./visits { Charge, Visit, holds, seconds_of }
+
+pub type Ledger {
+  pub readonly document: Document,
+  pub readonly stopwatch: Stopwatch,
+  pub readonly visit: Visit? = none,  // the one that's under way, which hasn't been charged yet
+  pub readonly charges: List<Charge> = [],
+  pub readonly event_count: Int = 0,
+  pub readonly latest: Moment? = none,
+  pub readonly unvisited_actions: Int = 0,  // edits and confirmations in a segment she wasn't in
+}
+  // Each second that she worked is charged once, or will be when the visit ends.
+  claim @charges.sum(charge => charge.seconds) + (@visit?.seconds else 0) == @stopwatch.worked
+  claim (@visit is none) == (@stopwatch.last_action is none)
+
+// What the whole log comes to.
+pub data Work {
+  charges: List<Charge>,
+  idle: Seconds,
+  unvisited_actions: Int,
+  unfinished: Set<Size>,  // sentences with words that are still unconfirmed or under repair
+}
+
+spec fn is_visiting(visit: Visit?, sentence: Int) -> Bool {
+  visit is some(current) and holds(current.segment, sentence)
+}
+
+// Says whether an action takes her to a sentence: she visits a segment that holds it, or she works
+// in one that holds both it and words that she's already visiting.
+spec fn takes_her_to(sentence: Int, action: Action, visit: Visit?, document: Document) -> Bool {
+  match action {
+    :visit(place) => document.segments.get(place.segment) is some(to) and holds(to, sentence)
+    :edit_text(place) | :confirm(place) => document.segments.get(place.segment) is some(to)
+      and holds(to, sentence)
+      and visit is some(current)
+      and current.segment.start < to.end
+      and to.start < current.segment.end
+    else => false
+  }
+}
+
+pub fn Ledger.new(quote: Quote, idle_limit: Seconds) -> Ledger {
+  claim result.charges.is_empty() and result.visit is none
+
+  Ledger { document: Document.new(quote), stopwatch: Stopwatch.new(idle_limit) }
+}
+
+table after_edit(status: Status) -> Status {
+  :unconfirmed          => :unconfirmed
+  :copied or :repairing => :repairing
+  :confirmed            => :confirmed
+}
+
+fn Ledger.visit_to(self, id: Str, at: Moment) -> Visit {
+  Visit { event_number: @event_count, at, id, segment: @document.segment(id) }
+}
+
+// Charges any visit that's under way, and puts `next` in its place.
+fn Ledger.move(edit self, event: Event, take next: Visit?) {
+  proved require if next is some(visit) {
+    event.action is :visit(_) and visit.seconds == 0
+  } else {
+    event.action is :leave
+  }
+
+  seconds = @stopwatch.observe(event)
+  if edit @visit is some(ended) {
+    ended.seconds += seconds
+    @charges.append(ended.charges())
+  }
+
+  @visit = next
+}
+
+// Notes an edit or a confirmation. An editor needn't log a visit when the segment that she's in is
+// split or merged, so her first action in what it became begins one. An action anywhere else, such
+// as "replace all", is no visit.
+fn Ledger.work_in(edit self, id: Str, event: Event) {
+  proved require event.action is :edit_text(_) | :confirm(_)
+
+  seconds = @stopwatch.observe(event)
+  if edit @visit is some(current) { current.seconds += seconds }
+
+  segment = @document.segment(id)
+  if @visit is not some(visit) or not visit.segment.overlaps(segment) {
+    @unvisited_actions += 1
+    return
+  }
+
+  if not visit.segment.has_same_span(segment) {
+    @charges.append(visit.charges())
+    @visit = Visit { event_number: @event_count, at: event.at, id, segment }
+  }
+
+  if event.action is :edit_text(_) and edit @visit is some(current) { current.has_edited = true }
+}
+
+fn Ledger.receive_copy(edit self, auto_copy: AutoCopy) {
+  _ = @document.segment(auto_copy.from)
+  if auto_copy.from == auto_copy.to {
+    fail InvalidEvent { reason: "segment \"{auto_copy.to}\" can't be copied to itself" }
+  }
+
+  @document.update_status(auto_copy.to, _ => :copied)
+
+  // Some editors fill a segment as she enters it, and then the visit is to the copy.
+  filled = @document.segment(auto_copy.to)
+  if edit @visit is some(visit) and visit.segment.has_same_span(filled) and not visit.has_edited {
+    for edit piece in visit.segment.pieces { piece.status = :copied }
+  }
+}
+
+pub fn Ledger.apply(edit self, event: Event) {
+  // Splits, merges, copies and suggestions add no time, move none, and don't affect how later
+  // events are timed.
+  claim if event.action is :split(_) | :merge(_) | :auto_copy(_) | :suggestion(_) {
+    @stopwatch == old @stopwatch and @charges == old @charges
+  }
+
+  // A sentence earns time only while she's visiting it, and only her own action takes her there.
+  claim every sentence: Int {
+    if not is_visiting(old @visit, sentence) {
+      seconds_of(@charges, sentence) == seconds_of(old @charges, sentence)
+    }
+  }
+
+  claim every sentence: Int {
+    if is_visiting(@visit, sentence) and not is_visiting(old @visit, sentence) {
+      takes_her_to(sentence, event.action, old @visit, old @document)
+    }
+  }
+
+  if @latest is some(latest) and event.at < latest {
+    fail InvalidEvent { reason: "its time is earlier than the event before it" }
+  }
+
+  @latest = event.at
+  @event_count += 1
+  match event.action {
+    :visit(place) => @move(event, @visit_to(place.segment, event.at))
+    :leave => @move(event, none)
+    :edit_text(place) => {
+      @work_in(place.segment, event)
+      @document.update_status(place.segment, after_edit)
+    }
+    :confirm(place) => {
+      @work_in(place.segment, event)
+      @document.update_status(place.segment, _ => :confirmed)
+    }
+    :suggestion(suggestion) => _ = @document.segment(suggestion.segment)
+    :auto_copy(auto_copy) => @receive_copy(auto_copy)
+    :split(split) => @document.split(split)
+    :merge(merge) => @document.merge(merge)
+  }
+}
+
+// A visit that's still under way when the log ends counts up to her last action.
+pub fn Ledger.finish(self) -> Work {
+  claim result.charges.sum(charge => charge.seconds) == @stopwatch.worked
+  claim every sentence: Int {
+    if not is_visiting(@visit, sentence) {
+      seconds_of(result.charges, sentence) == seconds_of(@charges, sentence)
+    }
+  }
+
+  Work {
+    charges: if @visit is some(visit) { @charges + visit.charges() } else { @charges },
+    idle: @stopwatch.idle,
+    unvisited_actions: @unvisited_actions,
+    unfinished: @document.unfinished_sentences(),
+  }
+}

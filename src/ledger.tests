@@ -1,0 +1,60 @@
+import ./fixtures { quote_of, work_of }
+
+fn replay(log: Str) -> Work {
+  work_of(quote_of([(10, "new"), (30, "fuzzy"), (10, "fuzzy")]), log)
+}
+
+// Lists each charge as its sentence's id, its stage and its seconds.
+fn charged(log: Str) -> Text {
+  replay(log).charges.map(each => "{each.sentence + 1} {each.stage} {each.seconds}").join(", ")
+}
+
+test "work is drafting until it's confirmed, and review on later visits" {
+  expect charged(
+    "0 visit 1, 9 edit 1, 10 visit 2, 12 visit 1, 20 confirm 1, 21 leave, "
+      + "50 visit 1, 55 edit 1, 57 visit 1, 60 leave"
+  ) == "1 drafting 10, 2 drafting 2, 1 drafting 9, 1 review 7, 1 review 3"
+}
+
+test "a copy earns nothing until she visits it, even if it's edited and confirmed in bulk" {
+  log = "0 visit 1, 20 confirm 1, 20 copy 1 3, 25 edit 3, 26 confirm 3, 30 leave, 40 confirm 2"
+  expect charged(log) == "1 drafting 30"
+  expect replay(log).unvisited_actions == 3
+}
+
+test "a copy is reviewed until she edits it, and under repair until she confirms it" {
+  expect charged(
+    "0 copy 1 3, 0 visit 3, 4 visit 3, 9 edit 3, 10 visit 3, 17 confirm 3, "
+      + "17 visit 3, 19 edit 3"
+  ) == "3 review 4, 3 repair 6, 3 repair 7, 3 review 2"
+}
+
+test "a copy that arrives as she enters is repaired, but one that follows her draft isn't" {
+  expect charged("0 visit 3, 0 copy 1 3, 20 edit 3, 30 leave") == "3 repair 30"
+  expect charged("0 visit 3, 20 edit 3, 25 copy 1 3, 30 leave") == "3 drafting 30"
+}
+
+test "both halves of a split sentence are charged to it" {
+  expect charged("0 visit 2, 5 split 2 12 a b, 8 edit a, 20 confirm a, 20 visit b, 50 confirm b")
+    == "2 drafting 8, 2 drafting 12, 2 drafting 30"
+  expect replay("0 split 2 12 a b, 1 confirm a, 1 copy a 3").unfinished == Set.of([Size(0), 1])
+}
+
+test "time before a merge stays put, and time after it is shared by words" {
+  expect charged("0 visit 1, 10 merge 1 2 1, 12 edit 1, 52 confirm 1")
+    == "1 drafting 12, 1 drafting 10, 2 drafting 30"
+}
+
+test "merging a copy into her segment isn't a visit to it" {
+  expect charged("0 copy 1 3, 0 visit 2, 10 merge 2 3 m, 60 leave") == "2 drafting 60"
+}
+
+test "events that can't have happened are refused" {
+  expect replay("5 visit 1, 4 suggest 1") fails InvalidEvent {
+    reason: "its time is earlier than the event before it",
+  }
+
+  expect replay("0 copy 1 1") fails InvalidEvent { reason: `segment "1" can't be copied to itself` }
+  action = each("visit 2", "edit 2", "confirm 2", "suggest 2", "copy 2 3", "copy 3 2")
+  expect replay("0 merge 1 2 1, 1 {action}") fails InvalidEvent { reason: `there's no segment "2"` }
+}
