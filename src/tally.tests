@@ -1,0 +1,19 @@
+import ./fixtures { quote_of, work_of }
+
+fn job() -> Quote { quote_of([(10, "new"), (30, "fuzzy"), (10, "fuzzy")]) }
+
+fn tallies(log: Str) -> List<Tally> { by_band(job(), work_of(job(), log).charges) }
+
+test "a merge across bands leaves each sentence in its own" {
+  found = tallies("0 merge 1 2 m, 0 visit m, 80 confirm m, 80 copy m 3, 80 visit 3, 85 edit 3")
+  expect found == [
+    Tally { words: 10, times: Times { drafting: 20 }, fee: 1 },
+    Tally { words: 40, times: Times { drafting: 60, repair: 5 }, fee: 2 },
+  ]
+  expect combine(found) == Tally { words: 50, times: Times { drafting: 80, repair: 5 }, fee: 3 }
+  expect full_rate(job(), found) == found[0]
+}
+
+test "a perfect suggestion doesn't move a new sentence to a cheaper band" {
+  expect tallies("0 visit 1, 1 suggest 1, 9 confirm 1") == tallies("0 visit 1, 9 confirm 1")
+}
