@@ -1,23 +1,56 @@
 // These tests run the real main on a simulated machine.
-import server/scenarios { CommandResult, run_command }
+import server/scenarios { CommandResult, run_command, write_file }
 
 const sample_quote: [u8] = embed "../sample/quote.json"
+const sample_log: [u8] = embed "../sample/log.jsonl"
+const sample_report: [u8] = embed "../sample/report.txt"
 
-fn with_tool(scene: fn()) {
-  quote_text = sample_quote.utf8_lossy()
-  scenarios.run(main, autostart: false, files: [("quote", quote_text), ("empty", "")], scene)
-}
-
-test "the sample quote is read" with scenarios {
-  with_tool(() => {
-    expect run_command("quote") == CommandResult { stdout: "10 sentences\n" }
+fn with_sample(scene: fn()) {
+  scenarios.run(main, autostart: false, () => {
+    write_file("quote", sample_quote)
+    write_file("log", sample_log)
+    scene()
   })
 }
 
-test "a file that's missing exits with 2, and one that's invalid with 1" with scenarios {
-  with_tool(() => {
-    expect run_command("x")
-      == CommandResult { exit_code: 2, stderr: "discount-cost: \"x\": no such file or folder\n" }
-    expect run_command("empty").exit_code == 1
+fn refused(exit_code: u8, message: Str) -> CommandResult {
+  CommandResult { exit_code, stderr: "discount-cost: {message}\n" }
+}
+
+test "the sample's report, from a file or from standard input" with scenarios {
+  with_sample(() => {
+    expected = CommandResult { stdout: sample_report.utf8_lossy() }
+    expect run_command("report quote log") == expected
+    spaced = sample_log.utf8_lossy().replace("\n", "\r\n \r\n")
+    expect run_command("report quote -", input: spaced) == expected
+  })
+}
+
+test "the options set the benchmark and the idle limit" with scenarios {
+  with_sample(() => {
+    output = run_command("report quote log --hourly 60 --idle 30s").stdout
+    expect output.contains("Against 60.00 an hour, which is your own rate:\n")
+    expect output.contains("Note: 5:26 of long pauses was left out.\n")
+    expect run_command("report quote log --hourly 0")
+      == refused(2, "--hourly: must be above 0 (see --help)")
+    expect run_command("report quote log --idle {each("0s", "1.5s")}")
+      == refused(2, "--idle: must be whole seconds, from 1s up (see --help)")
+  })
+}
+
+test "a file that's missing exits with 2" with scenarios {
+  with_sample(() => {
+    expect run_command(each("report x log", "report quote x"))
+      == refused(2, `"x": no such file or folder`)
+  })
+}
+
+test "input that makes no sense exits with 1, and prints no figures" with scenarios {
+  with_sample(() => {
+    expect run_command("report log log")
+      == refused(1, "log: must be JSON, but has a syntax error at line 2, column 1")
+    write_file("log", sample_log.utf8_lossy().replace(`"right": "5"`, `"right": "6"`))
+    expect run_command("report quote log")
+      == refused(1, `log: line 21: segment "6" doesn't come straight after "4"`)
   })
 }

@@ -3,4 +3,5 @@
 set -eu
 sample=$(dirname "$0")/../sample
 
-test "$("$PROGRAM" "$sample/quote.json")" = "10 sentences"
+"$PROGRAM" report "$sample/quote.json" "$sample/log.jsonl" > report.txt
+diff "$sample/report.txt" report.txt

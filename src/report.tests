@@ -1,0 +1,36 @@
+import ./fixtures { quote_of, work_of }
+
+// Returns the report with each run of spaces cut to one, for a new and a fuzzy sentence.
+fn report_on(log: Str, fuzzy_words: Int = 10, hourly: HourlyRate? = none) -> Text {
+  job = quote_of([(10, "new"), (fuzzy_words, "fuzzy")])
+  lines = render(job, work_of(job, log), hourly).lines().map(line => line.words().list().join(" "))
+  lines.join("\n")
+}
+
+test "half the pay for half the time is covered, and a second more isn't" {
+  log = "0 visit 1, 100 confirm 1, 100 visit 2"
+  expect report_on("{log}, 150 confirm 2").ends_with("sentences earned, no band is underpaid.")
+  underpaid = report_on("{log}, 151 confirm 2")
+  expect underpaid.contains("\nfuzzy 50% 0.50 35.29 0.01 UNDERPAID\n")
+  expect underpaid.ends_with("\nfuzzy pays 50% of the word rate, and needed 51%.")
+}
+
+test "with no full-rate time, a verdict needs her own rate" {
+  log = "0 visit 2, 100 confirm 2"
+  expect report_on(log).contains("\nfuzzy 50% 0.50 18.00 - -\n")
+  expect report_on(log).contains("so there's no verdict")
+  expect report_on(log, hourly: 36).contains("\nfuzzy 50% 0.50 18.00 0.50 UNDERPAID\n")
+}
+
+test "a band with no words has no verdict, unless it took time" {
+  log = "0 visit 1, 100 confirm 1"
+  expect report_on(log, fuzzy_words: 0).contains("\nfuzzy 50% 0.00 - - -\n")
+  expect report_on("{log}, 100 visit 2, 110 confirm 2", fuzzy_words: 0)
+    .ends_with("fuzzy took time, and has no words to pay for it.")
+}
+
+test "unfinished sentences and actions with no visit are pointed out" {
+  found = report_on("0 visit 1, 5 edit 2, 9 confirm 1")
+  expect found.contains("Note: 1 sentence still unconfirmed.")
+  expect found.contains("Note: 1 edit or confirmation came with no visit")
+}
