@@ -1,5 +1,6 @@
 // Formatting that the report and the history share.
 import unicode
+import ./quote { Percent }
 import ./stopwatch { Seconds }
 
 // Writes a length of time as 4:05, or as 1:04:05 from an hour up.
@@ -9,6 +10,8 @@ pub fn clock(seconds: Seconds) -> Text {
   rest = (seconds % 60).zero_pad(2)
   if hours == 0 { "{minutes}:{rest}" } else { "{hours}:{minutes.zero_pad(2)}:{rest}" }
 }
+
+pub fn percent_text(percent: Percent) -> Text { "{percent.text().without_trailing_zeros()}%" }
 
 // Lines up rows that each have a name and then `numbers` numbers, and perhaps some words.
 pub fn number_table(rows: [List<Text>], numbers: Size) -> Text {

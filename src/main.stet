@@ -2,7 +2,8 @@
 import cli
 import io
 import system
-import ./events { InvalidEvent }
+import ./events { Event, InvalidEvent }
+import ./history { History }
 import ./ledger { Ledger, Work }
 import ./pay { HourlyRate }
 import ./quote { Quote }
@@ -11,6 +12,7 @@ import ./report
 // Shows whether a translation job's discounted matches really took less effort.
 type Command =
   | report(quote: cli.File, log: cli.FileOrDash, ReportOptions)  // compare each band's time and fee
+  | history(quote: cli.File, log: cli.FileOrDash, HistoryOptions)  // list each sentence's events
 
 type IdleLimit = Duration
   where it >= 1s and it == Duration.from_seconds(it.seconds()), "must be whole seconds, from 1s up"
@@ -22,11 +24,17 @@ data ReportOptions {
   idle: IdleLimit = default_idle,  // the most that one pause counts for
 }
 
+data HistoryOptions {
+  sentence: Text?,                 // show only this sentence
+  idle: IdleLimit = default_idle,  // the most that one pause counts for
+}
+
 Command is cli.Cli
+HistoryOptions is cli.Cli { sentence as "--sentence ID" }
 ReportOptions is cli.Cli { hourly as "--hourly RATE" }
 
-// `exit_code` is 1 for input that makes no sense, 2 for a file that can't be read, and 3 for
-// output that was lost.
+// `exit_code` is 1 for input that makes no sense, 2 for a wrong option or a file that can't be
+// read, and 3 for output that was lost.
 data Failure { exit_code: u8, message: Text }
 
 fn read_quote(file: cli.File) -> Quote {
@@ -36,11 +44,15 @@ fn read_quote(file: cli.File) -> Quote {
   }
 }
 
-fn replay(job: Quote, log: cli.FileOrDash, idle: IdleLimit) -> Work {
+// Calls `after_each` with every event, once the ledger has applied it.
+fn replay(job: Quote, log: cli.FileOrDash, idle: IdleLimit, after_each: fn(Ledger, Event)) -> Work {
   var ledger = Ledger.new(job, idle.seconds()), line_number = 0
   io.reader_or_stdin(log.path()).each_line(line => {
     line_number += 1
-    if not line.trim().is_empty() { ledger.apply(events.parse(line)) }
+    if line.trim().is_empty() { return }
+    event = events.parse(line)
+    ledger.apply(event)
+    after_each(ledger, event)
   }) catch e {
     fail match e {
       InvalidEvent(invalid) => Failure {
@@ -54,19 +66,34 @@ fn replay(job: Quote, log: cli.FileOrDash, idle: IdleLimit) -> Work {
   ledger.finish()
 }
 
-fn output_of(command: Command) -> Text {
-  match command {
-    :report(quote_file, log, options) => {
-      job = read_quote(quote_file)
-      report.render(job, replay(job, log, options.idle), options.hourly) catch pay.TooLarge(_) {
-        fail Failure { exit_code: 1, message: "a shortfall is too large to work with" }
-      }
-    }
+fn report_text(job: Quote, log: cli.FileOrDash, options: ReportOptions) -> Text {
+  work = replay(job, log, options.idle, (_, _) => {})
+  report.render(job, work, options.hourly) catch pay.TooLarge(_) {
+    fail Failure { exit_code: 1, message: "a shortfall is too large to work with" }
   }
 }
 
+fn history_text(job: Quote, log: cli.FileOrDash, options: HistoryOptions) -> Text {
+  var wanted = List<Size>()
+  for at, sentence in job.sentences {
+    if options.sentence is none or options.sentence == sentence.id { wanted.push(at) }
+  }
+
+  if options.sentence is some(id) and wanted.is_empty() {
+    fail Failure { exit_code: 2, message: "the quote has no sentence \"{id}\"" }
+  }
+
+  var recorded = History.new(job)
+  work = replay(job, log, options.idle, (ledger, event) => recorded.record(ledger, event))
+  recorded.render(job, work, wanted)
+}
+
 fn run(command: Command) {
-  output = output_of(command)
+  output = match command {
+    :report(quote_file, log, options) => report_text(read_quote(quote_file), log, options)
+    :history(quote_file, log, options) => history_text(read_quote(quote_file), log, options)
+  }
+
   io.with_stdout(print => print(output)) catch e {
     fail Failure { exit_code: 3, message: "the output is incomplete: {e}" }
   }

@@ -4,6 +4,7 @@ import server/scenarios { CommandResult, run_command, write_file }
 const sample_quote: [u8] = embed "../sample/quote.json"
 const sample_log: [u8] = embed "../sample/log.jsonl"
 const sample_report: [u8] = embed "../sample/report.txt"
+const sample_history: [u8] = embed "../sample/history.txt"
 
 fn with_sample(scene: fn()) {
   scenarios.run(main, autostart: false, () => {
@@ -23,6 +24,17 @@ test "the sample's report, from a file or from standard input" with scenarios {
     expect run_command("report quote log") == expected
     spaced = sample_log.utf8_lossy().replace("\n", "\r\n \r\n")
     expect run_command("report quote -", input: spaced) == expected
+  })
+}
+
+test "the sample's history, whole or for one sentence" with scenarios {
+  with_sample(() => {
+    whole = sample_history.utf8_lossy()
+    expect run_command("history quote log") == CommandResult { stdout: whole }
+    last = run_command("history quote log --sentence 10").stdout
+    expect last.starts_with("Sentence 10: ") and whole.ends_with(last)
+    expect run_command("history quote log --sentence 2a")
+      == refused(2, `the quote has no sentence "2a"`)
   })
 }
 

@@ -1,6 +1,6 @@
 // The report that sets each band's time beside its fee.
 import printf { replace_control_chars }
-import ./display { clock, number_table }
+import ./display { clock, number_table, percent_text }
 import ./ledger { Work }
 import ./pay { Benchmark, HourlyRate }
 import ./quote { Percent, Quote }
@@ -10,8 +10,6 @@ import ./tally { Tally }
 data Row { name: Text, pays: Percent?, tally: Tally }
 
 const blank = "-"
-
-fn percent_text(percent: Percent) -> Text { "{percent.text().without_trailing_zeros()}%" }
 
 fn time_table(rows: [Row], full_rate: Tally) -> Text {
   var lines: List<List<Text>> = [

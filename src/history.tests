@@ -1,0 +1,34 @@
+import ./fixtures { event_of, quote_of }
+
+// Returns the lines of the first sentence's history, after its title and without their dates.
+fn story(log: Str) -> List<Text> {
+  job = quote_of([(10, "new"), (10, "fuzzy")])
+  var ledger = Ledger.new(job, 300), history = History.new(job)
+  for shorthand in log.split(',') {
+    event = event_of(shorthand)
+    ledger.apply(event)
+    history.record(ledger, event)
+  }
+
+  lines = history.render(job, ledger.finish(), [0]).lines()
+  lines[1..].map(line => line.replace("1970-01-01 ", "").words().list().join(" "))
+}
+
+test "a sentence that's in two pieces has one entry for each event" {
+  expect story("0 split 1 4 a b, 1 confirm a, 2 merge a b 1, 3 visit 1, 13 edit 1") == [
+    "Drafting 0:06, review 0:04, repair 0:00, still unconfirmed",
+    "00:00:00 UTC [1] split after word 4 into a and b",
+    "00:00:01 UTC [a] confirmed",
+    "00:00:02 UTC [1] merged from a and b",
+    "00:00:03 UTC [1] visited: 0:06 drafting, 0:04 review",
+    "00:00:13 UTC [1] edited",
+  ]
+}
+
+test "a sentence that was never touched says so" {
+  expect story("0 visit 2, 9 confirm 2") == ["Never visited, still unconfirmed"]
+}
+
+test "an id can't send control characters to the terminal" {
+  expect not story("0 merge 1 2 \u{1b}[2J").join("").contains("\u{1b}")
+}
