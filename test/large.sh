@@ -1,0 +1,52 @@
+#!/bin/sh
+# Runs both commands on a job of 1.2 million words and 750,000 events, whose figures are known.
+set -eu
+groups=30000
+
+# Each group has four sentences of 10 words. She splits the first, merges the next two, and repairs
+# a copy in the last. The groups are 150 seconds apart, in months that have 28 days.
+awk -v groups=$groups '
+function event(offset, fields,    t) {
+  t = start + offset
+  printf "{\"at\":\"2027-%02d-%02dT%02d:%02d:%02dZ\",%s}\n", t / 2419200 + 1, t / 86400 % 28 + 1,
+    t / 3600 % 24, t / 60 % 60, t % 60, fields > "log.jsonl"
+}
+function act(offset, kind, id) { event(offset, "\"event\":\"" kind "\",\"segment\":\"" id "\"") }
+function work(offset, seconds, id,    n) {
+  act(offset, "visit", id)
+  for (n = 1; n <= 3; n++) act(offset + n, "edit", id)
+  act(offset + seconds, "confirm", id)
+}
+function sentence(id, band) {
+  printf "%s{\"id\":\"%s\",\"words\":10,\"band\":\"%s\"}\n", comma, id, band > "quote.json"
+  comma = ","
+}
+BEGIN {
+  print "{\"currency\":\"EUR\",\"word_rate\":0.1,\"bands\":[{\"name\":\"new\",\"pays_percent\":100}," \
+    "{\"name\":\"fuzzy\",\"pays_percent\":50}],\"sentences\":[" > "quote.json"
+  for (g = 0; g < groups; g++) {
+    start = g * 150
+    sentence("a" g, "new"); sentence("b" g, "new"); sentence("c" g, "fuzzy"); sentence("d" g, "fuzzy")
+    event(0, "\"event\":\"split\",\"segment\":\"a" g "\",\"after_word\":4,\"left\":\"a" g "\",\"right\":\"z" g "\"")
+    event(0, "\"event\":\"merge\",\"left\":\"b" g "\",\"right\":\"c" g "\",\"into\":\"b" g "\"")
+    act(0, "suggestion", "b" g)
+    work(0, 15, "a" g); work(15, 15, "z" g); work(30, 60, "b" g)
+    event(90, "\"event\":\"copy\",\"from\":\"a" g "\",\"to\":\"d" g "\"")
+    work(90, 15, "d" g)
+    event(105, "\"event\":\"leave\"")
+  }
+  print "]}" > "quote.json"
+}'
+
+expect_line() {
+  tr -s ' ' < "$1" | grep -qxF -- "$2" || { echo "expected '$2' in:"; head -20 "$1"; exit 1; }
+}
+
+"$PROGRAM" report quote.json log.jsonl > report.txt
+expect_line report.txt 'new 600,000 500:00:00 0:00 0:00 500:00:00 3.0s 100%'
+expect_line report.txt 'fuzzy 600,000 250:00:00 0:00 125:00:00 375:00:00 2.3s 75%'
+expect_line report.txt 'fuzzy 50% 30,000.00 80.00 15,000.00 UNDERPAID'
+
+"$PROGRAM" history quote.json log.jsonl > history.txt
+test "$(grep -c '^Sentence ' history.txt)" = $((4 * groups))
+test "$(grep -c 'review 0:00, repair 0:15$' history.txt)" = $groups
