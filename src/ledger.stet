@@ -44,6 +44,12 @@ spec fn takes_her_to(sentence: Int, action: Action, visit: Visit?, document: Doc
   }
 }
 
+// Only a claim calls this, since a claim can't call a method that edits.
+fn after_observing(take stopwatch: Stopwatch, event: Event) -> Stopwatch {
+  _ = stopwatch.observe(event)
+  stopwatch
+}
+
 pub fn Ledger.new(quote: Quote, idle_limit: Seconds) -> Ledger {
   claim result.charges.is_empty() and result.visit is none
 
@@ -116,8 +122,10 @@ fn Ledger.receive_copy(edit self, auto_copy: AutoCopy) {
 }
 
 pub fn Ledger.apply(edit self, event: Event) {
-  // Splits, merges, copies and suggestions add no time, move none, and don't affect how later
-  // events are timed.
+  // Every event is timed in the same way, however the segments have been split or merged.
+  claim if succeeds { @stopwatch == after_observing(old @stopwatch, event) }
+
+  // Splits, merges, copies and suggestions add no time, and move none.
   claim if event.action is :split(_) | :merge(_) | :auto_copy(_) | :suggestion(_) {
     @stopwatch == old @stopwatch and @charges == old @charges
   }
