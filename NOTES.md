@@ -18,3 +18,24 @@
 4. A sentence keeps the band that it was quoted in, whatever suggestions arrive later.
 5. I'm told that a band underpaid me exactly when it earned less per hour than the benchmark.
 6. A quote or a log that makes no sense is refused, and never turned into figures.
+
+## Other rules
+- Fees are for the whole quote, finished or not. The report warns if any sentence is unconfirmed, and
+  doesn't count an untouched copy as one.
+- Time is counted in whole seconds, and shown in UTC. A log that ends during a visit counts up to her
+  last visit, edit or confirmation.
+- Splits, merges, copies and suggestions don't interrupt a pause. An edit or a confirmation in a
+  segment that she isn't visiting does, and the time goes to the one that she is visiting.
+- A copy that lands in the segment she's in, before she has edited it, makes that a visit to a copy.
+  A copy over a confirmed translation makes it a copy again.
+- A suggestion doesn't make a sentence a copy, so a first visit to an exact match is drafting.
+- A sentence may have no words. It then counts as one word when a merged segment's time is shared.
+- A split has to leave a word on each side. A split or a merge may reuse an id that it replaces.
+- All the bands that pay 100% are pooled as the full rate, and each is still judged like any other.
+- Fees are exact until they're printed to the nearest cent, so rows may not add up to the whole job's.
+  Shortfalls, effort and needed percentages are rounded up.
+- The whole job's shortfall lets generous bands offset the underpaid ones.
+- A word rate has at most four decimal places, and a percentage two. A job whose full price is over
+  about 92 billion is refused, as is a shortfall too large to hold.
+- The quote may have no unknown fields. The log's are skipped, as are its blank lines, but an unknown
+  event is refused.

@@ -1,3 +1,89 @@
 # What the Discount Really Cost
 
-Shows a translator whether the matches that an agency discounted really took less effort.
+Agencies pay less for sentences that resemble ones translated before. This command takes the agency's
+quote and your editor's log, rebuilds the work on each source sentence through splits, merges and
+automatic copies, and shows which discounts left you underpaid.
+
+    stet build                # writes the program to tmp/main
+    tmp/main report sample/quote.json sample/log.jsonl
+    tmp/main report sample/quote.json sample/log.jsonl --hourly 60 --idle 2m
+    tmp/main history sample/quote.json sample/log.jsonl --sentence 7
+
+The first report is:
+
+    Time (effort is time per word, where full-rate sentences are 100%)
+    Band        Words  Drafting  Review  Repair  Total  Per word  Effort
+    new            60      8:42    0:35    0:00   9:17      9.3s    100%
+    75-84%         23      2:49    0:27    0:00   3:16      8.5s     92%
+    85-99%         36      1:53    0:00    0:00   1:53      3.1s     34%
+    exact          22      0:28    0:00    0:00   0:28      1.3s     14%
+    repetition     28      0:00    0:00    0:52   0:52      1.9s     21%
+    Whole job     169     13:52    1:02    0:52  15:46      5.6s     61%
+
+    Pay (the full rate is 0.12 EUR a word)
+    Band        Pays    Fee  Per hour  Short by  Verdict
+    new         100%   7.20     46.54         -  covered
+    75-84%       60%   1.66     30.42      0.88  UNDERPAID
+    85-99%       40%   1.73     55.05         -  covered
+    exact        25%   0.66     84.86         -  covered
+    repetition   10%   0.34     23.26      0.34  UNDERPAID
+    Whole job      -  11.58     44.07      0.65  UNDERPAID
+
+    Against 46.54 an hour, which is what the full-rate sentences earned:
+      75-84% pays 60% of the word rate, and needed 92%.
+      repetition pays 10% of the word rate, and needed 21%.
+
+    Note: 1:02 in merged sentences was shared out by word count.
+
+A band is underpaid if it earned less per hour than the job's full-rate sentences did, or than
+`--hourly` if you give it. `history` lists what happened to each sentence, with the segment that held
+it at the time. A log named `-` is read from standard input. The exit code is 1 for a quote or a log
+that makes no sense, 2 for a wrong option or a file that can't be read, and 3 if output was lost.
+
+## The quote
+A JSON file like [sample/quote.json](sample/quote.json), with the `currency`, the full `word_rate`,
+the `bands` (each with a `name` and a `pays_percent`), and the `sentences` in the order of the source
+text (each with an `id`, its `words` and its `band`).
+
+## The log
+One JSON object on each line, in order of time, like [sample/log.jsonl](sample/log.jsonl). Each has
+an `event`, and a time `at`, such as `2027-01-04T09:00:00+01:00`. A *segment* is a row in the editor.
+At first each sentence is a segment, with the same id.
+
+| `event` | Other fields | Meaning |
+|-|-|-|
+| `visit` | `segment` | You move to a segment. |
+| `leave` | | You stop working. |
+| `edit`, `confirm` | `segment` | You change its translation, or confirm it. |
+| `suggestion` | `segment`, and perhaps `similarity` | The editor offers a match. |
+| `copy` | `from`, `to` | The editor copies a translation into another segment. |
+| `split` | `segment`, `after_word`, `left`, `right` | A segment becomes two, with these ids. |
+| `merge` | `left`, `right`, `into` | Two neighbors become one, with the id `into`. |
+
+## How time is counted
+- A visit lasts until the next `visit` or `leave`. A pause between your visits, edits and
+  confirmations counts for at most `--idle`, which is five minutes unless you set it.
+- A visit is **drafting** if the words had never been confirmed or copied when you arrived. It's
+  **repair** if they're an automatic copy that you've edited, in that visit or an earlier one, and
+  hadn't confirmed before you arrived. Anything else is **review**.
+- Time in a merged segment is shared among its sentences by word count.
+- If the segment that you're in is split or merged, your first edit or confirmation in what it became
+  counts as a visit to that. One in any other segment, as from "replace all", isn't a visit.
+
+## What's proved, and what's tested
+Proved, for every quote and log that's accepted:
+- A split or a merge leaves every sentence with as many words in the editor as it had.
+- Splits, merges, copies and suggestions add no time, move none that has been charged, and don't
+  affect how other events are timed. The time charged to sentences adds up to the time worked.
+- A sentence, and so an automatic copy, earns time only while you're visiting it, and only a visit,
+  as described above, takes you to it.
+- Each band's words, fee and time are those of the sentences that were quoted in it, and the bands
+  together leave out no word and no second.
+- Given a fee, a time and a benchmark, there's a shortfall exactly when the fee is less per hour, and
+  it's the fewest cents that make up the difference.
+
+Only tested: reading the files and refusing bad ones, setting up the first segments, the length of a
+pause, where a split falls, which stage and which sentence of a merged segment get the time, choosing
+the benchmark, the percentages, the whole job's row, and all that's printed. The replay is also
+compared with a word-by-word model on generated sessions, and both commands are run on a job of
+750,000 events. Arithmetic and indexes that aren't proved safe are checked at run time.
