@@ -56,6 +56,7 @@ pub fn Visit.charges(self) -> List<Charge> {
   var seconds_left: Seconds = @seconds
   var weight_left = pieces.sum(piece => piece.weight())
   for at, piece in pieces {
+    // Both the weight and the seconds that are left belong to the pieces from here on.
     invariant weight_left == pieces[at..].sum(rest => rest.weight())
     invariant charges.sum(charge => charge.seconds) + seconds_left == @seconds
     invariant weight_left > 0 or seconds_left == 0
