@@ -1,20 +1,23 @@
 // Quotes and logs for the other tests to share.
 import ./events { Action, AutoCopy, Event, InSegment, Merge, Split, Suggestion }
 import ./ledger { Ledger, Work }
-import ./quote { Quote }
+import ./quote { Percent, Quote }
 
-// Returns a quote at 0.10 a word, with the bands "new" (100%) and "fuzzy" (50%). Its sentences have
-// these words and bands, and their ids count from "1".
-pub fn quote_of(sentences: [(Int, Str)]) -> Quote {
+// Returns a quote file at 0.10 a word. The bands have these names and percentages. The sentences
+// have these words and bands, and their ids count from "1".
+pub fn quote_file(bands: [(Str, Percent)], sentences: [(Int, Str)]) -> Text {
+  listed = bands.map(((name, pays)) => "\{\"name\":\"{name}\",\"pays_percent\":{pays}}").join(",")
   var entries = List<Text>()
   for at, (words, band) in sentences {
     entries.push("\{\"id\":\"{at + 1}\",\"words\":{words},\"band\":\"{band}\"}")
   }
 
-  bands = `[{"name":"new","pays_percent":100},{"name":"fuzzy","pays_percent":50}]`
-  quote.parse(
-    "\{\"currency\":\"EUR\",\"word_rate\":0.1,\"bands\":{bands},\"sentences\":[{entries.join(",")}]}"
-  )
+  "\{\"currency\":\"EUR\",\"word_rate\":0.1,\"bands\":[{listed}],\"sentences\":[{entries.join(",")}]}"
+}
+
+// Returns such a quote, with the bands "new" (100%) and "fuzzy" (50%).
+pub fn quote_of(sentences: [(Int, Str)]) -> Quote {
+  quote.parse(quote_file([("new", 100), ("fuzzy", 50)], sentences))
 }
 
 // Reads an event in shorthand, such as "30 split 1 4 a b", whose first word is a time in seconds.

@@ -58,3 +58,10 @@ test "events that can't have happened are refused" {
   action = each("visit 2", "edit 2", "confirm 2", "suggest 2", "copy 2 3", "copy 3 2")
   expect replay("0 merge 1 2 1, 1 {action}") fails InvalidEvent { reason: `there's no segment "2"` }
 }
+
+test "a copy is unfinished only while it's under repair" {
+  copied = "0 confirm 1, 0 confirm 2, 0 copy 1 3"
+  expect replay("{copied}, 1 visit 3, 5 leave").unfinished.is_empty()
+  expect replay("{copied}, 1 visit 3, 5 edit 3").unfinished == Set.of([Size(2)])
+  expect replay("{copied}, 1 visit 3, 5 edit 3, 6 confirm 3, 7 edit 3").unfinished.is_empty()
+}

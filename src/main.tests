@@ -6,6 +6,11 @@ const sample_log: [u8] = embed "../sample/log.jsonl"
 const sample_report: [u8] = embed "../sample/report.txt"
 const sample_history: [u8] = embed "../sample/history.txt"
 
+const long_pause = `
+  {"at": "2027-01-04T09:00:00Z", "event": "visit", "segment": "1"}
+  {"at": "2027-01-04T09:10:00Z", "event": "confirm", "segment": "1"}
+  `
+
 fn with_sample(scene: fn()) {
   scenarios.run(main, autostart: false, () => {
     write_file("quote", sample_quote)
@@ -47,6 +52,27 @@ test "the options set the benchmark and the idle limit" with scenarios {
       == refused(2, "--hourly: must be above 0 (see --help)")
     expect run_command("report quote log --idle {each("0s", "1.5s")}")
       == refused(2, "--idle: must be whole seconds, from 1s up (see --help)")
+  })
+}
+
+test "the history counts a pause as the report does" with scenarios {
+  with_sample(() => {
+    write_file("log", long_pause)
+    (option, time) = each(("", "5:00"), ("--idle 30s", "0:30"), ("--idle 1h", "10:00"))
+    expect run_command("history quote log {option}").stdout.contains("  Drafting {time}, ")
+    expect run_command("report quote log {option}").stdout
+      .words()
+      .list()
+      .join(" ")
+      .contains(" new 60 {time} ")
+  })
+}
+
+test "a shortfall that can't be held exits with 1, and prints no figures" with scenarios {
+  with_sample(() => {
+    write_file("log", long_pause.replace("2027-01-04T09:10", "9000-01-04T09:10"))
+    expect run_command("report quote log --idle 99999999h --hourly 92000000000")
+      == refused(1, "a shortfall is too large to work with")
   })
 }
 

@@ -1,4 +1,5 @@
-import ./fixtures { quote_of, work_of }
+import ./fixtures { quote_file, quote_of, work_of }
+import ./quote
 
 fn job() -> Quote { quote_of([(10, "new"), (30, "fuzzy"), (10, "fuzzy")]) }
 
@@ -16,4 +17,15 @@ test "a merge across bands leaves each sentence in its own" {
 
 test "a perfect suggestion doesn't move a new sentence to a cheaper band" {
   expect tallies("0 visit 1, 1 suggest 1, 9 confirm 1") == tallies("0 visit 1, 9 confirm 1")
+}
+
+test "every band that pays 100% is pooled as the full rate, and no other" {
+  bands = quote_file(
+    [("new", 100), ("near", 99.99), ("low", 100), ("free", 0)],
+    [(10, "new"), (7, "near"), (30, "low"), (5, "free")],
+  )
+  pooled = quote.parse(bands)
+  log = "0 visit 1, 50 visit 2, 59 visit 3, 149 confirm 3, 149 visit 3, 160 visit 4, 163 leave"
+  expect full_rate(pooled, by_band(pooled, work_of(pooled, log).charges))
+    == Tally { words: 40, times: Times { drafting: 140, review: 11 }, fee: 4 }
 }
