@@ -1,5 +1,5 @@
 // One stay in a segment, and how its time is charged to sentences and stages.
-import ./document { Segment, Status }
+import ./document { Piece, Segment, Status }
 import ./quote { Words }
 import ./stopwatch { Seconds }
 
@@ -44,28 +44,51 @@ pub spec fn holds(segment: Segment, sentence: Int) -> Bool {
   any piece in segment.pieces { piece.sentence == sentence }
 }
 
+spec fn weight_of(pieces: [Piece]) -> Int { pieces.sum(piece => max(piece.words, 1)) }
+
+// Says whether `seconds` is within a second of `weight` parts in `whole` of the time.
+spec fn is_fair_share(seconds: Int, time: Int, weight: Int, whole: Int) -> Bool {
+  (seconds - 1) * whole <= time * weight <= (seconds + 1) * whole
+}
+
 // Shares the visit's time among its pieces by word count.
 pub fn Visit.charges(self) -> List<Charge> {
   require not @segment.pieces.is_empty()
   claim result.sum(charge => charge.seconds) == @seconds
   claim every charge in result { holds(@segment, charge.sentence) }
 
+  // However many pieces there are, none gains or loses more than a second by rounding.
+  claim result.size == @segment.pieces.size
+  claim every at, piece in @segment.pieces {
+    result[at].sentence == piece.sentence
+      and is_fair_share(
+        result[at].seconds,
+        @seconds,
+        max(piece.words, 1),
+        weight_of(@segment.pieces),
+      )
+  }
+
   pieces = @segment.pieces
   is_estimate = pieces.any(piece => piece.sentence != pieces[0].sentence)
-  var charges = List<Charge>()
-  var seconds_left: Seconds = @seconds
-  var weight_left = pieces.sum(piece => piece.weight())
+  whole = pieces.sum(piece => piece.weight())
+  var charges = List<Charge>(), weight_so_far = 0, seconds_so_far = 0
   for at, piece in pieces {
-    // Both the weight and the seconds that are left belong to the pieces from here on.
-    invariant weight_left == pieces[at..].sum(rest => rest.weight())
-    invariant charges.sum(charge => charge.seconds) + seconds_left == @seconds
-    invariant weight_left > 0 or seconds_left == 0
+    invariant weight_so_far == weight_of(pieces[..at])
+    invariant charges.sum(charge => charge.seconds) == seconds_so_far
+    invariant -whole <= 2 * (seconds_so_far * whole - @seconds * weight_so_far) <= whole
+    invariant charges.size == at
+    invariant every done in 0..at {
+      charges[done].sentence == pieces[done].sentence
+        and is_fair_share(charges[done].seconds, @seconds, max(pieces[done].words, 1), whole)
+    }
 
-    // Each piece takes its share of what's left, so the last one leaves nothing.
-    seconds: Seconds = seconds_left.mul_div(piece.weight(), weight_left, :half_even)
+    // The running total is rounded, and not each share, so that errors can't pile up on one piece.
+    weight_so_far += piece.weight()
+    due = @seconds.mul_div(weight_so_far, whole, :half_even)
       else panic("a share is at most the whole")
-    seconds_left -= seconds
-    weight_left -= piece.weight()
+    seconds: Seconds = due - seconds_so_far
+    seconds_so_far = due
     charges.push(Charge {
       event_number: @event_number,
       at: @at,

@@ -1,5 +1,3 @@
-import ./document { Piece }
-
 fn charges_for(seconds: Seconds, pieces: [Piece], has_edited: Bool = false) -> List<Charge> {
   segment = Segment { start: 0, end: pieces.sum(piece => piece.weight()), pieces }
   Visit { event_number: 1, at: Moment.epoch(), id: "1", segment, seconds, has_edited }.charges()
@@ -14,6 +12,11 @@ test "time is shared by word count, in whole seconds" {
   expect shares(60, [15, 5]) == [45, 15]
   expect shares(10, [1, 1, 1]) == [3, 4, 3]
   expect shares(7, [0]) == [7]
+}
+
+test "short sentences don't pass their time on to a long one" {
+  expect shares(11, [1, 1, 1, 1, 1, 21]) == [0, 1, 0, 1, 0, 9]
+  expect shares(60, List.filled(100, Words(1)) + [100]).last() == 30
 }
 
 test "two pieces each get their share to the nearest second" (seconds: u16, left: u8, right: u8) {
