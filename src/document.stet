@@ -1,6 +1,6 @@
 // The editor's segments as they stand, and which sentences' words each of them holds.
 import ./events { InvalidEvent, Merge, Split }
-import ./quote { Quote, Words }
+import ./quote { Quote, Words, quoted_words }
 
 // How far the translation of some words has come.
 pub type Status =
@@ -36,13 +36,32 @@ spec fn words_of(pieces: [Piece], sentence: Int) -> Int {
   pieces.sum(piece => if piece.sentence == sentence { piece.words } else { 0 })
 }
 
-spec fn words_in(segments: Map<Text, Segment>, sentence: Int) -> Int {
+pub spec fn words_in(segments: Map<Text, Segment>, sentence: Int) -> Int {
   segments.values().sum(segment => words_of(segment.pieces, sentence))
 }
 
 pub fn Document.new(quote: Quote) -> Document {
+  // The first segments hold all of the quote's words, and no others.
+  claim every sentence: Int {
+    words_in(result.segments, sentence) == quoted_words(quote, sentence)
+  }
+
+  // Each sentence starts out unconfirmed, and alone in a segment that has its id.
+  claim every at, sentence in quote.sentences {
+    result.segments.get(sentence.id) is some(segment)
+      and segment.pieces == [Piece { sentence: at, words: sentence.words, status: :unconfirmed }]
+  }
+
   var segments = Map<Text, Segment>(), start = 0
   for at, sentence in quote.sentences {
+    invariant every later in at..quote.sentences.size {
+      not segments.has(quote.sentences[later].id)
+    }
+
+    invariant every each: Int {
+      words_in(segments, each) == if each < at { quoted_words(quote, each) } else { 0 }
+    }
+
     piece = Piece { sentence: at, words: sentence.words }
     end = start + piece.weight()
     segments[sentence.id] = Segment { start, end, pieces: [piece] }

@@ -1,7 +1,7 @@
 // Replays the editor's log, and keeps account of where each second of work went.
-import ./document { Document, Status }
+import ./document { Document, Status, words_in }
 import ./events { Action, AutoCopy, Event, InvalidEvent }
-import ./quote { Quote }
+import ./quote { Quote, quoted_words }
 import ./stopwatch { Seconds, Stopwatch }
 import ./visits { Charge, Visit, holds, seconds_of }
 
@@ -17,6 +17,13 @@ pub type Ledger {
   // Each second that she worked is charged once, or will be when the visit ends.
   claim @charges.sum(charge => charge.seconds) + (@visit?.seconds else 0) == @stopwatch.worked
   claim (@visit is none) == (@stopwatch.last_action is none)
+
+  // No event changes how many of a sentence's words are in the editor.
+  claim every method {
+    every sentence: Int {
+      words_in(@document.segments, sentence) == words_in(old @document.segments, sentence)
+    }
+  }
 
 // What the whole log comes to.
 pub data Work {
@@ -52,6 +59,9 @@ fn after_observing(take stopwatch: Stopwatch, event: Event) -> Stopwatch {
 
 pub fn Ledger.new(quote: Quote, idle_limit: Seconds) -> Ledger {
   claim result.charges.is_empty() and result.visit is none
+  claim every sentence: Int {
+    words_in(result.document.segments, sentence) == quoted_words(quote, sentence)
+  }
 
   Ledger { document: Document.new(quote), stopwatch: Stopwatch.new(idle_limit) }
 }

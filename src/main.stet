@@ -2,11 +2,12 @@
 import cli
 import io
 import system
+import ./document { words_in }
 import ./events { Event, InvalidEvent }
 import ./history { History }
 import ./ledger { Ledger, Work }
 import ./pay { HourlyRate }
-import ./quote { Quote }
+import ./quote { Quote, quoted_words }
 import ./report
 
 // Shows whether a translation job's discounted matches really took less effort.
@@ -46,6 +47,13 @@ fn read_quote(file: cli.File) -> Quote {
 
 // Calls `after_each` with every event, once the ledger has applied it.
 fn replay(job: Quote, log: cli.FileOrDash, idle: IdleLimit, after_each: fn(Ledger, Event)) -> Work {
+  // At the end of any log, the editor holds exactly the words that were quoted.
+  claim before Ledger.finish(last) {
+    every sentence: Int {
+      words_in(last.document.segments, sentence) == quoted_words(job, sentence)
+    }
+  }
+
   var ledger = Ledger.new(job, idle.seconds()), line_number = 0
   io.reader_or_stdin(log.path()).each_line(line => {
     line_number += 1

@@ -25,6 +25,14 @@ pub type Quote {
   pub readonly sentences: List<Sentence>,
 }
   claim every sentence in @sentences { sentence.band < @bands.size }
+  claim every at, sentence in @sentences {
+    every earlier in 0..at { @sentences[earlier].id != sentence.id }
+  }
+
+// `sentence` is a position in the quote. One that's out of range has no words.
+pub spec fn quoted_words(quote: Quote, sentence: Int) -> Int {
+  quote.sentences.get(sentence)?.words else 0
+}
 
 pub data InvalidQuote { reason: Text }
 
@@ -57,7 +65,11 @@ pub fn Band.is_full_rate(self) -> Bool { @pays_percent == 100 }
 // Returns each name's position, and fails if one is repeated.
 fn positions(names: [Text], kind: Str) -> Map<Text, Size> {
   claim if succeeds {
-    every _, at in result { at < names.size }
+    every name, at in result { at < names.size and names[at] == name }
+  }
+
+  claim if succeeds {
+    every at, name in names { result.get(name) == at }
   }
 
   var found = Map<Text, Size>()
