@@ -62,8 +62,15 @@ pub fn Quote.fee(self, words: Words, percent: Percent) -> Amount {
 
 pub fn Band.is_full_rate(self) -> Bool { @pays_percent == 100 }
 
+spec fn has_repeat(names: [Text]) -> Bool {
+  any at, name in names {
+    any earlier in 0..at { names[earlier] == name }
+  }
+}
+
 // Returns each name's position, and fails if one is repeated.
 fn positions(names: [Text], kind: Str) -> Map<Text, Size> {
+  claim fails == has_repeat(names)
   claim if succeeds {
     every name, at in result { at < names.size and names[at] == name }
   }
@@ -74,7 +81,10 @@ fn positions(names: [Text], kind: Str) -> Map<Text, Size> {
 
   var found = Map<Text, Size>()
   for at, name in names {
+    invariant every seen, earlier in found { earlier < at and names[earlier] == seen }
+
     if found.has(name) {
+      prove found[name] < at and names[found[name]] == names[at]
       fail InvalidQuote { reason: "{kind} \"{name}\" is listed twice" }
     }
 
@@ -84,15 +94,46 @@ fn positions(names: [Text], kind: Str) -> Map<Text, Size> {
   found
 }
 
+// The full price is counted in an Amount's units, and for at least one word.
+spec fn has_price_that_fits(file: QuoteFile) -> Bool {
+  max(file.sentences.sum(entry => entry.words), 1) * file.word_rate.units * 10_000
+    <= Int.max_value()
+}
+
 // Every later total of words or fees is at most the whole job's, so this rules out their overflow.
 fn has_usable_totals(file: QuoteFile) -> Bool {
+  claim result == has_price_that_fits(file)
+
   var words = 0
   for entry in file.sentences { words = words.checked_add(entry.words) else return false }
   price(file.word_rate, max(words, 1), 100) is not none
 }
 
-pub fn parse(source: [u8]) -> Quote {
-  file = json.decode_strict<QuoteFile>(source) catch e { fail InvalidQuote { reason: "{e}" } }
+spec fn makes_sense(file: QuoteFile) -> Bool {
+  has_price_that_fits(file)
+    and not has_repeat(file.sentences.map(entry => Text(entry.id)))
+    and not has_repeat(file.bands.map(band => Text(band.name)))
+    and every entry in file.sentences {
+      any band in file.bands { band.name == entry.band }
+    }
+}
+
+// Says whether a quote has the file's prices, and its sentences in the bands that it names.
+spec fn agrees_with(quote: Quote, file: QuoteFile) -> Bool {
+  quote.word_rate == file.word_rate
+    and quote.bands == file.bands
+    and quote.sentences.size == file.sentences.size
+    and every at, sentence in quote.sentences {
+      sentence.id == file.sentences[at].id
+        and sentence.words == file.sentences[at].words
+        and quote.bands[sentence.band].name == file.sentences[at].band
+    }
+}
+
+fn checked(take file: QuoteFile) -> Quote {
+  claim succeeds == makes_sense(old file)
+  claim if succeeds { agrees_with(result, old file) }
+
   if not has_usable_totals(file) {
     fail InvalidQuote { reason: "the job's price is too large to work with" }
   }
@@ -109,4 +150,9 @@ pub fn parse(source: [u8]) -> Quote {
   }
 
   Quote { currency: file.currency, word_rate: file.word_rate, bands: file.bands, sentences }
+}
+
+pub fn parse(source: [u8]) -> Quote {
+  file = json.decode_strict<QuoteFile>(source) catch e { fail InvalidQuote { reason: "{e}" } }
+  checked(file)
 }

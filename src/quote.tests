@@ -35,4 +35,21 @@ test "numbers have to be in range" {
     == "the job's price is too large to work with"
 }
 
+test "a rate or a percentage with too many places is refused, and not rounded" {
+  expect refusal("0.125", "0.12501") == `"word_rate": must have at most 4 digits after the point`
+  expect refusal("33.33", "99.999")
+    == `"bands[1].pays_percent": must have at most 2 digits after the point`
+}
+
+test "a percentage can't be negative, or a name empty" {
+  expect refusal("33.33", "-0.01") == `"bands[1].pays_percent": must be from 0 to 100`
+  expect refusal(`"id": "2"`, `"id": ""`) == `"sentences[1].id": can't be empty`
+  expect refusal(`"name": "new"`, `"name": ""`) == `"bands[0].name": can't be empty`
+}
+
+test "an unknown field is refused, even if none is missing" {
+  expect refusal(`"words": 7`, `"words": 7, "discount": 5`)
+    == `"sentences[0]": line 5: the name at column 41 isn't allowed here`
+}
+
 test "a misspelled field is refused" { expect refusal("currency", "curency").contains("curency") }
