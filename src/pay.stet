@@ -1,7 +1,7 @@
 // Compares what a band paid with what its time was worth.
-import ./quote { Amount, Quote }
+import ./quote { Amount, Percent, Quote }
 import ./stopwatch { Seconds }
-import ./tally { Tally }
+import ./tally { Tally, seconds_in }
 
 pub type Money = Decimal(2)
 pub type HourlyRate = Amount where it > 0, "must be above 0"
@@ -14,16 +14,34 @@ pub data Benchmark { fee: Amount, seconds: Seconds } where fee > 0 and seconds >
 
 pub data TooLarge {}
 
+// Says whether this is the benchmark to judge by, given the full-rate sentences' fee (in an
+// Amount's units) and their time.
+pub spec fn is_benchmark(
+  chosen: Benchmark?,
+  hourly: HourlyRate?,
+  fee_units: Int,
+  seconds: Int,
+) -> Bool {
+  if hourly is some(rate) {
+    return chosen is some(own) and own.fee == rate and own.seconds == 3600
+  }
+
+  if fee_units <= 0 or seconds == 0 { return chosen is none }
+  chosen is some(earned) and earned.fee.units == fee_units and earned.seconds == seconds
+}
+
 // Returns her own hourly rate if she gave one, or else what the full-rate sentences earned. Returns
 // none if there are no such sentences, or they took no time.
 pub fn benchmark(hourly: HourlyRate?, full_rate: Tally) -> Benchmark? {
+  claim is_benchmark(result, hourly, full_rate.fee.units, seconds_in(full_rate))
+
   if hourly is some(fee) { return Benchmark { fee, seconds: seconds_per_hour } }
   seconds = full_rate.times.total()
   if full_rate.fee > 0 and seconds > 0 { Benchmark { fee: full_rate.fee, seconds } } else { none }
 }
 
 // Says whether a fee, in an Amount's units, is less per hour than the benchmark.
-spec fn earns_less(fee_units: Int, seconds: Int, benchmark: Benchmark) -> Bool {
+pub spec fn earns_less(fee_units: Int, seconds: Int, benchmark: Benchmark) -> Bool {
   fee_units * benchmark.seconds < benchmark.fee.units * seconds
 }
 
@@ -55,9 +73,28 @@ pub fn Benchmark.shortfall(self, fee: Amount, seconds: Seconds) -> Money {
   Money.units(Int.of(cents) else fail TooLarge {})
 }
 
+// Says whether `percent` of the word rate would have paid for the tally's time, and one less
+// wouldn't.
+pub spec fn is_needed(percent: Int, quote: Quote, tally: Tally, benchmark: Benchmark) -> Bool {
+  one_percent = tally.words * quote.word_rate.units * 100
+  not earns_less(percent * one_percent, seconds_in(tally), benchmark)
+    and earns_less((percent - 1) * one_percent, seconds_in(tally), benchmark)
+}
+
 // Returns the least whole percentage of the word rate that would have paid for the tally's time,
 // or none if it has no words.
 pub fn Benchmark.break_even_percent(self, quote: Quote, tally: Tally) -> i128? {
+  claim (result is none) == (tally.words == 0)
+  claim if result is some(needed) { is_needed(needed, quote, tally, self) }
+
+  // She's never told to ask for what an underpaid band already pays, or less.
+  claim every paid: Percent {
+    fee_units = tally.words * quote.word_rate.units * paid.units
+    if result is some(needed) and earns_less(fee_units, seconds_in(tally), self) {
+      needed * 100 > paid.units
+    }
+  }
+
   if tally.words == 0 { return none }
   full_price = quote.fee(tally.words, 100)
   divide_up(i128(@fee.units) * tally.times.total() * 100, i128(full_price.units) * @seconds)
@@ -66,6 +103,12 @@ pub fn Benchmark.break_even_percent(self, quote: Quote, tally: Tally) -> i128? {
 // Returns the time per word as a percentage of that at the full rate, or none if there's nothing to
 // compare. It's rounded up, so an effort of 60% means that paying 60% was enough.
 pub fn effort_percent(tally: Tally, full_rate: Tally) -> i128? {
+  claim (result is none) == (tally.words == 0 or full_rate.words == 0 or seconds_in(full_rate) == 0)
+  claim if result is some(effort) {
+    at_full_pace = tally.words * seconds_in(full_rate)
+    (effort - 1) * at_full_pace < 100 * seconds_in(tally) * full_rate.words <= effort * at_full_pace
+  }
+
   if tally.words == 0 or full_rate.words == 0 or full_rate.times.total() == 0 { return none }
   divide_up(
     i128(tally.times.total()) * full_rate.words * 100,
