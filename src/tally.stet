@@ -15,7 +15,9 @@ pub fn Times.add(edit self, charge: Charge) {
   }
 }
 
-pub data Tally { words: Words = 0, times: Times = Times {}, fee: Amount = 0 }
+pub type Fee = Amount where it >= 0
+
+pub data Tally { words: Words = 0, times: Times = Times {}, fee: Fee = 0 }
 
 pub spec fn seconds_in(tally: Tally) -> Int {
   tally.times.drafting + tally.times.review + tally.times.repair
