@@ -80,6 +80,8 @@ fn taken(id: Str) -> InvalidEvent {
 pub fn Document.segment(self, id: Str) -> read Segment { @segments.get(id) else fail unknown(id) }
 
 pub fn Document.update_status(edit self, id: Str, next: fn(Status) -> Status) {
+  claim succeeds == (old @segments).has(id)
+
   edit segment = @segments.get(id) else fail unknown(id)
   for edit piece in segment.pieces { piece.status = next(piece.status) }
 }
@@ -119,8 +121,20 @@ fn cut(pieces: [Piece], after_word: Words) -> (List<Piece>, List<Piece>) {
   (left, right)
 }
 
+spec fn word_count(pieces: [Piece]) -> Int { pieces.sum(piece => piece.words) }
+
+pub spec fn can_split(document: Document, split: Split) -> Bool {
+  document.segments.get(split.segment) is some(whole)
+    and 0 < split.after_word < word_count(whole.pieces)
+    and split.left != split.right
+    and (split.left == split.segment or not document.segments.has(split.left))
+    and (split.right == split.segment or not document.segments.has(split.right))
+}
+
 // Either half may keep the old segment's id.
 pub fn Document.split(edit self, split: Split) {
+  claim succeeds == can_split(old self, split)
+
   whole = @segment(split.segment)
   words = whole.pieces.sum(piece => piece.words)
   if not 0 < split.after_word < words {
@@ -143,8 +157,20 @@ pub fn Document.split(edit self, split: Split) {
   @segments[split.right] = second
 }
 
+pub spec fn can_merge(document: Document, merge: Merge) -> Bool {
+  document.segments.get(merge.left) is some(left)
+    and document.segments.get(merge.right) is some(right)
+    and merge.left != merge.right
+    and left.end == right.start
+    and (merge.into == merge.left
+      or merge.into == merge.right
+      or not document.segments.has(merge.into))
+}
+
 // The new segment may keep either of the old ids. Each piece keeps its own status.
 pub fn Document.merge(edit self, merge: Merge) {
+  claim succeeds == can_merge(old self, merge)
+
   left = @segment(merge.left)
   right = @segment(merge.right)
   if merge.left == merge.right or left.end != right.start {

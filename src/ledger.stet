@@ -1,5 +1,5 @@
 // Replays the editor's log, and keeps account of where each second of work went.
-import ./document { Document, Status, words_in }
+import ./document { Document, Status, can_merge, can_split, words_in }
 import ./events { Action, AutoCopy, Event, InvalidEvent }
 import ./quote { Quote, quoted_words }
 import ./stopwatch { Seconds, Stopwatch }
@@ -131,7 +131,26 @@ fn Ledger.receive_copy(edit self, auto_copy: AutoCopy) {
   }
 }
 
+spec fn is_possible(action: Action, document: Document) -> Bool {
+  match action {
+    :leave => true
+    :visit(place) | :edit_text(place) | :confirm(place) => document.segments.has(place.segment)
+    :suggestion(offer) => document.segments.has(offer.segment)
+    :auto_copy(copied) => copied.from != copied.to
+      and document.segments.has(copied.from)
+      and document.segments.has(copied.to)
+    :split(split) => can_split(document, split)
+    :merge(merge) => can_merge(document, merge)
+  }
+}
+
 pub fn Ledger.apply(edit self, event: Event) {
+  // An event is refused exactly when it's out of order, or couldn't have happened.
+  claim fails
+    == ((old @latest is some(latest) and event.at < latest)
+      or not is_possible(event.action, old @document))
+  claim if succeeds { @latest == event.at }
+
   // Every event is timed in the same way, however the segments have been split or merged.
   claim if succeeds { @stopwatch == after_observing(old @stopwatch, event) }
 

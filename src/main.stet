@@ -10,6 +10,13 @@ import ./pay { HourlyRate }
 import ./quote { Quote, quoted_words }
 import ./report
 
+// Nothing but help is printed unless the quote and every event that was read made sense.
+claim never uses Stdout except [io.with_stdout, cli.read, cli.report]
+
+claim before io.with_stdout(_) {
+  quote.parse returned _ and events.parse never failed and Ledger.apply never failed
+}
+
 // Shows whether a translation job's discounted matches really took less effort.
 type Command =
   | report(quote: cli.File, log: cli.FileOrDash, ReportOptions)  // compare each band's time and fee

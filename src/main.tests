@@ -83,6 +83,16 @@ test "a file that's missing exits with 2" with scenarios {
   })
 }
 
+test "both commands refuse a bad line wherever it is, and count blank lines" with scenarios {
+  with_sample(() => {
+    lines = sample_log.utf8_lossy().lines().map(line => "{line}\n")
+    at = each(0, 20, lines.size)
+    write_file("log", "{lines[..at].join("")}\n\{\"at\": \"2027-01-04\n{lines[at..].join("")}")
+    expect run_command("{each("report", "history")} quote log")
+      == refused(1, "log: line {at + 2}: must be JSON, but ends too soon")
+  })
+}
+
 test "input that makes no sense exits with 1, and prints no figures" with scenarios {
   with_sample(() => {
     expect run_command("report log log")
