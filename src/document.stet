@@ -87,10 +87,38 @@ pub fn Document.update_status(edit self, id: Str, next: fn(Status) -> Status) {
 }
 
 // A copy that she never touched is finished, since it's delivered as it stands.
+spec fn has_unfinished(pieces: [Piece], sentence: Int) -> Bool {
+  any piece in pieces {
+    piece.sentence == sentence and piece.status is not :confirmed | :copied
+  }
+}
+
+pub spec fn is_unfinished(document: Document, sentence: Int) -> Bool {
+  any _, segment in document.segments { has_unfinished(segment.pieces, sentence) }
+}
+
 pub fn Document.unfinished_sentences(self) -> Set<Size> {
+  claim every sentence: Size { result.has(sentence) == is_unfinished(self, sentence) }
+
   var unfinished = Set<Size>()
   for _, segment in @segments {
-    for piece in segment.pieces {
+    invariant every sentence: Size {
+      if unfinished.has(sentence) { is_unfinished(self, sentence) }
+    }
+
+    invariant every id, done in @segments {
+      _rest.has(id) or every piece in done.pieces {
+        piece.status is :confirmed | :copied or unfinished.has(piece.sentence)
+      }
+    }
+
+    spec before = unfinished
+    for at, piece in segment.pieces {
+      invariant every sentence: Size {
+        unfinished.has(sentence)
+          == (before.has(sentence) or has_unfinished(segment.pieces[..at], sentence))
+      }
+
       if piece.status is :unconfirmed | :repairing { unfinished.add(piece.sentence) }
     }
   }

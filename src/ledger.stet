@@ -1,5 +1,5 @@
 // Replays the editor's log, and keeps account of where each second of work went.
-import ./document { Document, Status, can_merge, can_split, words_in }
+import ./document { Document, Status, can_merge, can_split, is_unfinished, words_in }
 import ./events { Action, AutoCopy, Event, InvalidEvent }
 import ./quote { Quote, quoted_words }
 import ./stopwatch { Seconds, Stopwatch }
@@ -59,6 +59,7 @@ fn after_observing(take stopwatch: Stopwatch, event: Event) -> Stopwatch {
 
 pub fn Ledger.new(quote: Quote, idle_limit: Seconds) -> Ledger {
   claim result.charges.is_empty() and result.visit is none
+  claim result.stopwatch.idle_limit == idle_limit
   claim every sentence: Int {
     words_in(result.document.segments, sentence) == quoted_words(quote, sentence)
   }
@@ -172,6 +173,13 @@ pub fn Ledger.apply(edit self, event: Event) {
     }
   }
 
+  // A visit takes her to that segment alone, so she stops visiting whatever she was in before.
+  claim if succeeds and event.action is :visit(place) {
+    @visit is some(now) and (old @document).segments.get(place.segment) == now.segment
+  }
+
+  claim if succeeds and event.action is :leave { @visit is none }
+
   if @latest is some(latest) and event.at < latest {
     fail InvalidEvent { reason: "its time is earlier than the event before it" }
   }
@@ -198,6 +206,10 @@ pub fn Ledger.apply(edit self, event: Event) {
 
 // A visit that's still under way when the log ends counts up to her last action.
 pub fn Ledger.finish(self) -> Work {
+  claim every sentence: Size {
+    result.unfinished.has(sentence) == is_unfinished(@document, sentence)
+  }
+
   claim result.charges.sum(charge => charge.seconds) == @stopwatch.worked
   claim every sentence: Int {
     if not is_visiting(@visit, sentence) {

@@ -82,6 +82,9 @@ fn replay(job: Quote, log: cli.FileOrDash, idle: IdleLimit, after_each: fn(Ledge
 }
 
 fn report_text(job: Quote, log: cli.FileOrDash, options: ReportOptions) -> Text {
+  claim before Ledger.new(_, idle_limit) { idle_limit == options.idle.seconds() }
+  claim before report.render(_, _, hourly) { hourly == options.hourly }
+
   work = replay(job, log, options.idle, (_, _) => {})
   report.render(job, work, options.hourly) catch pay.TooLarge(_) {
     fail Failure { exit_code: 1, message: "a shortfall is too large to work with" }
@@ -89,6 +92,8 @@ fn report_text(job: Quote, log: cli.FileOrDash, options: ReportOptions) -> Text 
 }
 
 fn history_text(job: Quote, log: cli.FileOrDash, options: HistoryOptions) -> Text {
+  claim before Ledger.new(_, idle_limit) { idle_limit == options.idle.seconds() }
+
   var wanted = List<Size>()
   for at, sentence in job.sentences {
     if options.sentence is none or options.sentence == sentence.id { wanted.push(at) }

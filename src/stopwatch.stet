@@ -11,7 +11,7 @@ pub type Stopwatch {
 }
 
 pub fn Stopwatch.new(idle_limit: Seconds) -> Stopwatch {
-  claim result.worked == 0 and result.last_action is none
+  claim result.worked == 0 and result.last_action is none and result.idle_limit == idle_limit
 
   Stopwatch { idle_limit }
 }
@@ -30,6 +30,15 @@ pub fn Stopwatch.observe(edit self, event: Event) -> Seconds {
   claim result <= @idle_limit
   claim if event.action is :split(_) | :merge(_) | :auto_copy(_) | :suggestion(_) {
     result == 0 and self == old self
+  }
+
+  // A pause counts in full, up to the limit, and the rest of it is idle.
+  claim @idle_limit == old @idle_limit
+  claim if event.action is :visit(_) | :leave | :edit_text(_) | :confirm(_) {
+    waited = event.at.seconds() - (old @last_action else event.at).seconds()
+    result == min(waited, @idle_limit)
+      and @idle == old @idle + waited - result
+      and (@last_action else event.at) == event.at
   }
 
   claim if old @last_action is none { result == 0 }
