@@ -32,7 +32,8 @@
 - A sentence may have no words. It then counts as one word when a merged segment's time is shared.
 - A shared visit's running total is rounded to the nearest second (to even at a tie) after each
   sentence or part of one, so each gets within a second of its exact share.
-- A split has to leave a word on each side. A split or a merge may reuse an id that it replaces.
+- A split has to leave a word on each side, and a sentence with no words just at the cut goes to the
+  right. A split or a merge may reuse an id that it replaces.
 - All the bands that pay 100% are pooled as the full rate, and each is still judged like any other.
 - Fees are exact until they're printed to the nearest cent, so rows may not add up to the whole job's.
   Shortfalls, effort and needed percentages are rounded up.
