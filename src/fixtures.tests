@@ -29,6 +29,7 @@ pub fn event_of(shorthand: Str) -> Event {
     ["edit", segment] => :edit_text(InSegment { segment })
     ["confirm", segment] => :confirm(InSegment { segment })
     ["suggest", segment] => :suggestion(Suggestion { segment, similarity: 100 })
+    ["suggest_text", segment] => :suggestion(Suggestion { segment, similarity: none })
     ["copy", from, to] => :auto_copy(AutoCopy { from, to })
     ["split", segment, after, left, right] =>
       :split(Split { segment, after_word: number(after), left, right })

@@ -32,3 +32,7 @@ test "a sentence that was never touched says so" {
 test "an id can't send control characters to the terminal" {
   expect not story("0 merge 1 2 \u{1b}[2J").join("").contains("\u{1b}")
 }
+
+test "a suggestion needn't say how similar it is" {
+  expect story("0 suggest_text 1")[1] == "00:00:00 UTC [1] text suggested"
+}

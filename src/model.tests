@@ -1,8 +1,10 @@
-// Compares the ledger with a slow model that's written from README.md. The model keeps a record for
-// each word, and has no pieces or spans.
+// Compares the ledger and the history with a slow model that's written from README.md. The model
+// keeps a record for each word, and has no pieces or spans.
 import random
 import ./fixtures { event_of, quote_of }
+import ./history { History }
 import ./ledger { Ledger }
+import ./quote { Quote }
 import ./visits { Stage }
 
 const idle_limit = 20
@@ -31,8 +33,18 @@ data Word {
   is_changed_copy: Bool = false,
 }
 
-// `before` has the visited words as they were when she arrived.
-data Stay { positions: List<Int>, before: List<Word>, seconds: Int = 0, has_edited: Bool = false }
+// `before` has the visited words as they were when she arrived, and `line` is where the visit is
+// among the model's lines.
+data Stay {
+  positions: List<Int>,
+  before: List<Word>,
+  line: Int,
+  seconds: Int = 0,
+  has_edited: Bool = false,
+}
+
+// Something that happened, and how the history of each sentence that it touched should put it.
+data Line { at: Int, texts: Map<Int, Text> }
 
 data Model {
   words: List<Word>,
@@ -42,6 +54,7 @@ data Model {
   seconds: Map<(Int, Stage), Int> = Map(),
   idle: Int = 0,
   unvisited_actions: Int = 0,
+  lines: List<Line> = [],
 }
 
 // Rounds a fraction to the nearest whole number, or to the even one at a tie.
@@ -61,6 +74,16 @@ fn Model.positions(self, segment: Str) -> List<Int> {
   found
 }
 
+fn Model.tell(edit self, positions: [Int], id: Str, text: Str) {
+  texts = Map.of(positions, at => (@words[at].sentence, "[{id}] {text}"))
+  @lines.push(Line { at: @now, texts })
+}
+
+fn length_text(seconds: Int) -> Text {
+  if seconds < 3600 { return "{seconds / 60}:{(seconds % 60).zero_pad(2)}" }
+  "{seconds / 3600}:{(seconds % 3600 / 60).zero_pad(2)}:{(seconds % 60).zero_pad(2)}"
+}
+
 fn Model.act(edit self) {
   if edit @stay is some(stay) {
     stay.seconds += min(@now - @last_action, idle_limit)
@@ -73,17 +96,32 @@ fn Model.act(edit self) {
 fn Model.end_stay(edit self) {
   stay = @stay.take() else return
   count = stay.before.size
+  var shares = Map<(Int, Stage), Int>()
   for at, word in stay.before {
     var stage: Stage = if word.was_confirmed or word.is_copy { :review } else { :drafting }
     if word.is_copy and (word.is_changed_copy or stay.has_edited) { stage = :repair }
     share = nearest(stay.seconds * (at + 1), count) - nearest(stay.seconds * at, count)
     @seconds.get_or_insert((word.sentence, stage), 0) += share
+    shares.get_or_insert((word.sentence, stage), 0) += share
+  }
+
+  for sentence in @lines[stay.line].texts.keys() {
+    parts = Stage.all.filter_map(
+      stage => shares.get((sentence, stage)).map(share => "{length_text(share)} {stage}")
+    )
+    edit text = @lines[stay.line].texts[sentence]
+    text.add(parts.join(", "))
+    if stay.before.any(word => word.sentence != sentence) {
+      own = stay.before.count(word => word.sentence == sentence and not word.is_blank)
+      text.add(" (the share of its {own.with_noun("word")})")
+    }
   }
 }
 
 fn Model.begin_stay(edit self, positions: [Int]) {
   @end_stay()
-  @stay = Stay { positions, before: positions.map(at => @words[at]) }
+  @stay = Stay { positions, before: positions.map(at => @words[at]), line: @lines.size }
+  @tell(positions, @words[positions[0]].segment, "visited: ")
 }
 
 fn Model.work_in(edit self, positions: [Int], is_edit: Bool) {
@@ -101,6 +139,8 @@ fn Model.work_in(edit self, positions: [Int], is_edit: Bool) {
 fn Word.with_translation(self, was_confirmed: Bool, is_copy: Bool) -> Word {
   Word { ..self, was_confirmed, is_copy, is_changed_copy: false }
 }
+
+fn Word.is_unfinished(self) -> Bool { @is_changed_copy or not (@was_confirmed or @is_copy) }
 
 fn Model.rename(edit self, positions: [Int], id: Str) {
   for at in positions { @words[at].segment = id }
@@ -127,6 +167,7 @@ fn Model.take_step(edit self, step: Step, fresh: Str) -> Text? {
     :edit_text => {
       @work_in(positions, is_edit: true)
       for at in positions { @words[at].is_changed_copy = @words[at].is_copy }
+      @tell(positions, id, "edited")
       "edit {id}"
     }
     :confirm => {
@@ -135,9 +176,13 @@ fn Model.take_step(edit self, step: Step, fresh: Str) -> Text? {
         @words[at] = @words[at].with_translation(was_confirmed: true, is_copy: false)
       }
 
+      @tell(positions, id, "confirmed")
       "confirm {id}"
     }
-    :suggest => "suggest {id}"
+    :suggest => {
+      @tell(positions, id, "100% match suggested")
+      "suggest {id}"
+    }
     :auto_copy => {
       from = copy (try @words.first_where(word => word.segment != id)).segment
       for at in positions {
@@ -149,6 +194,8 @@ fn Model.take_step(edit self, step: Step, fresh: Str) -> Text? {
         stay.before = filled
       }
 
+      @tell(@positions(from), from, "copied automatically to {id}")
+      @tell(positions, id, "copied automatically from {from}")
       "copy {from} {id}"
     }
     :split => {
@@ -159,6 +206,7 @@ fn Model.take_step(edit self, step: Step, fresh: Str) -> Text? {
       right = if step.keeper == :right { copy id } else { "{fresh}b" }
       @rename(positions, right)
       @rename(positions.filter(at => at <= before[before.size - 1]), left)
+      @tell(positions, id, "split after word {before.size} into {left} and {right}")
       "split {id} {before.size} {left} {right}"
     }
     :merge => {
@@ -170,13 +218,37 @@ fn Model.take_step(edit self, step: Step, fresh: Str) -> Text? {
       }
 
       @rename(positions + @positions(right), into)
+      @tell(@positions(into), into, "merged from {id} and {right}")
       "merge {id} {right} {into}"
     }
   }
 }
 
-// Takes the session's steps in a new model and a new ledger.
-fn play(session: Session) -> (Model, Ledger) {
+// Returns a sentence's history after its title, with one space between columns.
+fn Model.story(self, sentence: Int) -> List<Text> {
+  times = Stage.all.map(stage => length_text(@seconds.get((sentence, stage)) else 0))
+  var summary = "Drafting {times[0]}, review {times[1]}, repair {times[2]}"
+  if Stage.all.all(stage => not @seconds.has((sentence, stage))) { summary = "Never visited" }
+  if @words.any(word => word.sentence == sentence and word.is_unfinished()) {
+    summary.add(", still unconfirmed")
+  }
+
+  var story: List<Text> = [summary]
+  own = @lines.filter(line => line.texts.has(sentence))
+  for run in own.chunks_by(line => line.texts[sentence][..]) {
+    at = run[0].at
+    time = [at / 3600, at / 60 % 60, at % 60].map(part => part.zero_pad(2)).join(":")
+    repeats = if run.size > 1 { " ({run.size} times)" } else { "" }
+    story.push("1970-01-01 {time} UTC {run[0].texts[sentence]}{repeats}")
+  }
+
+  story
+}
+
+data Played { model: Model, job: Quote, ledger: Ledger, history: History }
+
+// Takes the session's steps in the model and in the program.
+fn play(session: Session) -> Played {
   var model = Model { words: [] }
   for sentence, count in session.sentences {
     word = Word { sentence, segment: "{sentence + 1}", is_blank: count == 0 }
@@ -184,18 +256,20 @@ fn play(session: Session) -> (Model, Ledger) {
   }
 
   job = quote_of(session.sentences.map(count => (Int(count), "new")))
-  var ledger = Ledger.new(job, idle_limit)
+  var ledger = Ledger.new(job, idle_limit), history = History.new(job)
   for at, step in session.steps {
     shorthand = model.take_step(step, "s{at}") else continue
-    ledger.apply(event_of("{model.now} {shorthand}"))
+    event = event_of("{model.now} {shorthand}")
+    ledger.apply(event)
+    history.record(ledger, event)
   }
 
   model.end_stay()
-  (model, ledger)
+  Played { model, job, ledger, history }
 }
 
 fn expect_same_work(session: Session) {
-  (model, ledger) = play(session)
+  Played { model, ledger, .. } = play(session)
   work = ledger.finish()
   var seconds = Map<(Int, Stage), Int>()
   for charge in work.charges {
@@ -205,13 +279,12 @@ fn expect_same_work(session: Session) {
   expect seconds == model.seconds
   expect work.idle == model.idle
   expect work.unvisited_actions == model.unvisited_actions
-  unfinished =
-    model.words.filter(word => word.is_changed_copy or not (word.was_confirmed or word.is_copy))
+  unfinished = model.words.filter(word => word.is_unfinished())
   expect work.unfinished == Set.of(unfinished.map(word => Size(word.sentence)))
 }
 
 fn expect_same_segments(session: Session) {
-  (model, ledger) = play(session)
+  Played { model, ledger, .. } = play(session)
   expect ledger.document.segments.size == Set.of(model.words.map(word => word.segment)).size
   for id, segment in ledger.document.segments {
     positions = model.positions(id)
@@ -226,13 +299,21 @@ fn expect_same_segments(session: Session) {
   }
 }
 
+fn expect_same_history(session: Session) {
+  Played { model, job, ledger, history } = play(session)
+  for sentence in 0..job.sentences.size {
+    lines = history.render(job, ledger.finish(), [sentence]).lines()
+    expect lines[1..].map(line => line.words().list().join(" ")) == model.story(sentence)
+  }
+}
+
 fn expect_same_time_without_reshaping(session: Session) {
   steps = session.steps.map(step => {
     if step.kind is :split | :merge { Step { ..step, kind: :suggest } } else { step }
   })
 
-  expect play(session).1.finish().charges.sum(charge => charge.seconds)
-    == play(Session { ..session, steps }).1.finish().charges.sum(charge => charge.seconds)
+  expect play(session).ledger.finish().charges.sum(charge => charge.seconds)
+    == play(Session { ..session, steps }).ledger.finish().charges.sum(charge => charge.seconds)
 }
 
 // Generated sessions are mostly short. These are long enough to reshape a segment many times, and
@@ -256,6 +337,8 @@ test "each segment holds the words that the model's does" (session: Session) {
   expect_same_segments(session)
 }
 
+test "each sentence's history is the model's" (session: Session) { expect_same_history(session) }
+
 test "the same session with no splits or merges takes as long" (session: Session) {
   expect_same_time_without_reshaping(session)
 }
@@ -264,5 +347,6 @@ test "long sessions match the model too" (seed: u64) {
   session = long_session(seed)
   expect_same_work(session)
   expect_same_segments(session)
+  expect_same_history(session)
   expect_same_time_without_reshaping(session)
 }
