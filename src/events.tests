@@ -24,3 +24,16 @@ test "an unknown event, a missing field and a time with no offset are refused" {
   expect action(`"event":"visit"`) fails InvalidEvent { .. }
   expect parse(`{"event":"leave","at":"2027-01-04T09:00:00"}`) fails InvalidEvent { .. }
 }
+
+test "a similarity may be over 100%, as a context match is, but not negative" {
+  expect action(`"event":"suggestion","segment":"1","similarity":101`) succeeds
+  expect action(`"event":"suggestion","segment":"1","similarity":-1`) fails InvalidEvent {
+    reason: `"similarity": can't be negative`,
+  }
+}
+
+test "a line that could be read in two ways is refused" {
+  expect action(`"event":"visit","segment":"1","segment":"2"`) fails InvalidEvent {
+    reason: `"segment": appears twice`,
+  }
+}

@@ -1,4 +1,5 @@
-import ./fixtures { event_of, quote_of }
+import ./fixtures { event_of, quote_file, quote_of, work_of }
+import ./quote
 
 // Returns the lines of the first sentence's history, after its title and without their dates.
 fn story(log: Str) -> List<Text> {
@@ -31,6 +32,12 @@ test "a sentence that was never touched says so" {
 
 test "an id can't send control characters to the terminal" {
   expect not story("0 merge 1 2 \u{1b}[2J").join("").contains("\u{1b}")
+}
+
+test "nor can a band's name" {
+  name = `\u001b[2J`
+  job = quote.parse(quote_file([(name, 50)], [(10, name)]))
+  expect not History.new(job).render(job, work_of(job, "0 leave"), [0]).contains("\u{1b}")
 }
 
 test "a suggestion needn't say how similar it is" {

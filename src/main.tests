@@ -38,6 +38,8 @@ test "the sample's history, whole or for one sentence" with scenarios {
     expect run_command("history quote log") == CommandResult { stdout: whole }
     last = run_command("history quote log --sentence 10").stdout
     expect last.starts_with("Sentence 10: ") and whole.ends_with(last)
+    first = run_command("history quote log --sentence 1").stdout
+    expect whole.starts_with("{first}\nSentence 2: ")
     expect run_command("history quote log --sentence 2a")
       == refused(2, `the quote has no sentence "2a"`)
   })
@@ -90,6 +92,20 @@ test "both commands refuse a bad line wherever it is, and count blank lines" wit
     write_file("log", "{lines[..at].join("")}\n\{\"at\": \"2027-01-04\n{lines[at..].join("")}")
     expect run_command("{each("report", "history")} quote log")
       == refused(1, "log: line {at + 2}: must be JSON, but ends too soon")
+  })
+}
+
+test "a line that isn't an event, or is a moment too early, isn't skipped" with scenarios {
+  with_sample(() => {
+    (line, reason) = each(
+      ("[]", "must be an object"),
+      (
+        `{"at": "2027-01-04T09:00:00.1Z", "event": "leave"}`,
+        "its time is earlier than the event before it",
+      ),
+    )
+    write_file("log", `{"at": "2027-01-04T09:00:00.2Z", "event": "leave"}` + "\n{line}\n")
+    expect run_command("report quote log") == refused(1, "log: line 2: {reason}")
   })
 }
 

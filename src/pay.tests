@@ -35,3 +35,8 @@ test "there's no ratio without words or time" {
   expect thirty_an_hour.break_even_percent(quote_of([]), Tally {}) is none
   expect per_hour(10, 0) is none and per_hour(10, 1200) == 30
 }
+
+test "half a cent is printed as a whole one" {
+  expect to_cents(0.125) == 0.13 and to_cents(0.12499999) == 0.12
+  expect per_hour(0.125, 3600) == 0.13
+}

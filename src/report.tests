@@ -1,4 +1,5 @@
-import ./fixtures { quote_of, work_of }
+import ./fixtures { quote_file, quote_of, work_of }
+import ./quote
 
 // Returns the report with each run of spaces cut to one, for a new and a fuzzy sentence.
 fn report_on(log: Str, fuzzy_words: Int = 10, hourly: HourlyRate? = none) -> Text {
@@ -33,4 +34,20 @@ test "unfinished sentences and actions with no visit are pointed out" {
   found = report_on("0 visit 1, 5 edit 2, 9 confirm 1")
   expect found.contains("Note: 1 sentence still unconfirmed.")
   expect found.contains("Note: 1 edit or confirmation came with no visit")
+}
+
+test "the notes count every sentence, action and shared second" {
+  found =
+    report_on("0 edit 1, 0 confirm 2, 0 copy 1 2, 0 edit 2, 0 merge 1 2 m, 0 visit m, 30 leave")
+  expect found.contains("Note: 2 sentences still unconfirmed.")
+  expect found.contains("Note: 0:30 in merged sentences")
+  expect found.contains("Note: 3 edits or confirmations came with no visit")
+}
+
+test "a quote can't send control characters to the terminal, or forge a line" {
+  name = `a\u001b[2J\nb`
+  job = quote.parse(quote_file([(name, 50)], [(10, name)]).replace("EUR", name))
+  found = render(job, work_of(job, "0 visit 1, 300 confirm 1"), 60)
+  expect found.contains(" pays 50% of the word rate")
+  expect not found.contains("\u{1b}") and not found.contains("\nb")
 }
