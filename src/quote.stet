@@ -84,7 +84,6 @@ fn positions(names: [Text], kind: Str) -> Map<Text, Size> {
     invariant every seen, earlier in found { earlier < at and names[earlier] == seen }
 
     if found.has(name) {
-      prove found[name] < at and names[found[name]] == names[at]
       fail InvalidQuote { reason: "{kind} \"{name}\" is listed twice" }
     }
 

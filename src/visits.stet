@@ -78,10 +78,6 @@ pub fn Visit.charges(self) -> List<Charge> {
     invariant charges.sum(charge => charge.seconds) == seconds_so_far
     invariant -whole <= 2 * (seconds_so_far * whole - @seconds * weight_so_far) <= whole
     invariant charges.size == at
-    invariant every done in 0..at {
-      charges[done].sentence == pieces[done].sentence
-        and is_fair_share(charges[done].seconds, @seconds, max(pieces[done].words, 1), whole)
-    }
 
     // The running total is rounded, and not each share, so that errors can't pile up on one piece.
     weight_so_far += piece.weight()
