@@ -28,6 +28,9 @@
   segment that she isn't visiting does, and the time goes to the one that she is visiting.
 - A copy that lands in the segment she's in, before she has edited it, makes that a visit to a copy.
   A copy over a confirmed translation makes it a copy again.
+- An edit or a confirmation that isn't a visit, as from "replace all", still puts a copy under repair
+  or confirms it.
+- An empty log is accepted. If there's a benchmark, a band that has words and took no time is covered.
 - A suggestion doesn't make a sentence a copy, so a first visit to an exact match is drafting.
 - A sentence may have no words. It then counts as one word when a merged segment's time is shared.
 - A shared visit's running total is rounded to the nearest second (to even at a tie) after each

@@ -71,19 +71,45 @@ At first each sentence is a segment, with the same id.
   counts as a visit to that. One in any other segment, as from "replace all", isn't a visit.
 
 ## What's proved, and what's tested
-Proved, for every quote and log that's accepted:
-- A split or a merge leaves every sentence with as many words in the editor as it had.
-- Splits, merges, copies and suggestions add no time, move none that has been charged, and don't
-  affect how other events are timed. The time charged to sentences adds up to the time worked.
-- A sentence, and so an automatic copy, earns time only while you're visiting it, and only a visit,
-  as described above, takes you to it.
-- Each band's words, fee and time are those of the sentences that were quoted in it, and the bands
-  together leave out no word and no second.
-- Given a fee, a time and a benchmark, there's a shortfall exactly when the fee is less per hour, and
-  it's the fewest cents that make up the difference.
+### Proved, and where each proof stops
+- **Words.** The editor starts with exactly the quote's words for each sentence, and has as many after
+  every event. Where a split falls, and the order of a segment's words, are only tested.
+- **Time worked.** A pause counts in full up to the idle limit, and both commands use the `--idle`
+  that you gave. Splits, merges, copies and suggestions add no time, move none that has been charged,
+  and don't affect how other events are timed. The time charged to sentences adds up to the time
+  worked. Each sentence in a merged segment, or each part of one that was split, gets within a second
+  of its share of a visit by word count. Which stage gets the time is only tested.
+- **Copies.** A sentence, and so an automatic copy, earns time only while you're visiting it, and only
+  a visit, as described above, takes you to it. A `visit` or a `leave` ends the one before. Telling
+  what a split or merged segment became uses its place in the text, which is only tested.
+- **Bands.** Once the quote's JSON has been read, each sentence has the words and the band that it
+  gives. Each band's words, fee and time are those of the sentences that were quoted in it, and the
+  bands together leave out no word and no second.
+- **Verdicts.** The benchmark is your `--hourly`, or else the pooled fee and time of exactly the bands
+  that pay 100%. A band's cell in the pay table says UNDERPAID exactly when it earned less per hour
+  than that, and so does the whole job's. The findings below the table are for just those bands, and
+  each needed percentage is the least whole one that would have paid. Given a fee and a time, the
+  shortfall is the fewest cents that make up the difference, and given two totals, the effort is
+  their ratio of time per word, rounded up. Laying out the tables, wording the findings, filling
+  the other cells and printing it all are only tested.
+- **Unfinished sentences.** They're exactly those with a part whose status is unconfirmed or under
+  repair. How events change a status is only tested.
+- **Refusals.** Once its JSON has been read, a quote is refused exactly when it repeats an id or a
+  band, names a band that it doesn't list, or has too large a price. An event is refused exactly when
+  it's out of order, names a segment that isn't there, copies one to itself, splits off no words,
+  merges segments that aren't neighbors, or takes an id that's in use. After a refusal, no figures are
+  printed. Reading the JSON, and that no line of the log is skipped, are only tested. So are the places
+  in the text that say which segments are neighbors.
 
-Only tested: reading the files and refusing bad ones, setting up the first segments, the length of a
-pause, where a split falls, which stage and which sentence of a merged segment get the time, choosing
-the benchmark, the percentages, the whole job's row, and all that's printed. The replay is also
-compared with a word-by-word model on generated sessions, and both commands are run on a job of
-750,000 events. Arithmetic and indexes that aren't proved safe are checked at run time.
+### Tested
+- Times, stages, segments and each sentence's history are compared with a word-by-word model, on
+  generated sessions. They include sentences with no words, shares that have to be rounded, and splits
+  and merges that keep either id. No claim is about the history's text.
+- Both tables and the findings are compared with a second model, on generated jobs.
+- The notes under the report, the options, the messages and the exit codes have example tests.
+- Both commands are run on a job of 750,000 events.
+
+### Checked at run time
+The ranges of the numbers in a file or an option are checked as it's read. The proofs are about runs
+that don't crash: arithmetic and indexes that aren't proved safe are checked as the program runs, and
+it stops with no figures if one fails.
