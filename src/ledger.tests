@@ -45,6 +45,15 @@ test "time before a merge stays put, and time after it is shared by words" {
     == "1 drafting 12, 1 drafting 10, 2 drafting 30"
 }
 
+test "a copy earns nothing from her work in a segment that it was split from" {
+  expect charged("0 merge 1 2 m, 0 visit m, 4 split m 10 1 2, 4 copy 3 2, 244 edit 1")
+    == "1 drafting 1, 2 drafting 3, 1 drafting 240"
+}
+
+test "the time between splitting a copy and editing it is repair" {
+  expect charged("0 copy 1 3, 0 visit 3, 1 split 3 5 a b, 100 edit a") == "3 review 1, 3 repair 99"
+}
+
 test "merging a copy into her segment isn't a visit to it" {
   expect charged("0 copy 1 3, 0 visit 2, 10 merge 2 3 m, 60 leave") == "2 drafting 60"
 }

@@ -16,6 +16,12 @@ test "half the pay for half the time is covered, and a second more isn't" {
   expect underpaid.ends_with("\nfuzzy pays 50% of the word rate, and needed 51%.")
 }
 
+test "work in a merged segment counts for its bands, however late her first edit is logged" {
+  found = report_on("0 visit 1, 2 merge 1 2 m, 102 edit m, 102 confirm m")
+  expect found.contains("\nfuzzy pays 50% of the word rate, and needed 97%.")
+  expect found.contains("Note: 1:40 in merged sentences")
+}
+
 test "with no full-rate time, a verdict needs her own rate" {
   log = "0 visit 2, 100 confirm 2"
   expect report_on(log).contains("\nfuzzy 50% 0.50 18.00 - -\n")
