@@ -44,9 +44,9 @@ fn number(text: Str) -> Int {
   text.to_int() else panic("the shorthand needs a number here")
 }
 
-// Replays events in shorthand, separated by commas, with an idle limit of five minutes.
-pub fn work_of(job: Quote, log: Str) -> Work {
-  var ledger = Ledger.new(job, 300)
+// Replays events in shorthand, separated by commas.
+pub fn work_of(job: Quote, log: Str, idle_limit: Int = 300) -> Work {
+  var ledger = Ledger.new(job, idle_limit)
   for shorthand in log.split(',') { ledger.apply(event_of(shorthand)) }
   ledger.finish()
 }

@@ -1,7 +1,7 @@
 // Compares the ledger and the history with a slow model that's written from README.md. The model
 // keeps a record for each word, and has no pieces or spans.
 import random
-import ./fixtures { event_of, quote_of }
+import ./fixtures { event_of, quote_of, work_of }
 import ./history { History }
 import ./ledger { Ledger }
 import ./quote { Quote }
@@ -23,10 +23,14 @@ data Step { wait: Wait, kind: Kind, word: Position, keeper: Keeper }
 // `sentences` has the number of words in each.
 data Session { sentences: [WordCount; 4], steps: List<Step> }
 
+// When a split or a merge happened, and how many lines and events there were straight after it.
+data Reshaping { at: Int = 0, lines: Int = 0, events: Int = 0 }
+
 // A sentence with no words has one record, which is blank.
 data Word {
   sentence: Int,
   segment: Text,
+  made_by: Reshaping = Reshaping {},
   is_blank: Bool,
   was_confirmed: Bool = false,
   is_copy: Bool = false,
@@ -34,12 +38,12 @@ data Word {
 }
 
 // `before` has the visited words as they were when she arrived, and `line` is where the visit is
-// among the model's lines.
+// among the model's lines. `ticks` has the time of each second that counted.
 data Stay {
   positions: List<Int>,
   before: List<Word>,
   line: Int,
-  seconds: Int = 0,
+  ticks: List<Int> = [],
   has_edited: Bool = false,
 }
 
@@ -55,6 +59,8 @@ data Model {
   idle: Int = 0,
   unvisited_actions: Int = 0,
   lines: List<Line> = [],
+  log: List<Text> = [],
+  log_with_every_visit: List<Text> = [],  // as from an editor that logs one after a split or merge
 }
 
 // Rounds a fraction to the nearest whole number, or to the even one at a tie.
@@ -86,7 +92,7 @@ fn length_text(seconds: Int) -> Text {
 
 fn Model.act(edit self) {
   if edit @stay is some(stay) {
-    stay.seconds += min(@now - @last_action, idle_limit)
+    for tick in @last_action..min(@now, @last_action + idle_limit) { stay.ticks.push(tick) }
     @idle += max(@now - @last_action - idle_limit, 0)
   }
 
@@ -96,11 +102,12 @@ fn Model.act(edit self) {
 fn Model.end_stay(edit self) {
   stay = @stay.take() else return
   count = stay.before.size
+  seconds = stay.ticks.size
   var shares = Map<(Int, Stage), Int>()
   for at, word in stay.before {
     var stage: Stage = if word.was_confirmed or word.is_copy { :review } else { :drafting }
     if word.is_copy and (word.is_changed_copy or stay.has_edited) { stage = :repair }
-    share = nearest(stay.seconds * (at + 1), count) - nearest(stay.seconds * at, count)
+    share = nearest(seconds * (at + 1), count) - nearest(seconds * at, count)
     @seconds.get_or_insert((word.sentence, stage), 0) += share
     shares.get_or_insert((word.sentence, stage), 0) += share
   }
@@ -124,6 +131,20 @@ fn Model.begin_stay(edit self, positions: [Int]) {
   @tell(positions, @words[positions[0]].segment, "visited: ")
 }
 
+// She has been in this segment ever since it was made, though no visit was logged.
+fn Model.begin_unlogged_stay(edit self, positions: [Int]) {
+  Word { segment, made_by, .. } = copy @words[positions[0]]
+  edit stay = @stay else panic("only a stay leads to another")
+  since = stay.ticks.filter(tick => tick >= made_by.at)
+  stay.ticks.retain(tick => tick < made_by.at)
+  @begin_stay(positions)
+
+  line = @lines.remove(@lines.size - 1)
+  @lines.insert(made_by.lines, Line { ..line, at: made_by.at })
+  @stay = @stay.map(begun => Stay { ..begun, line: made_by.lines, ticks: since })
+  @log_with_every_visit.insert(made_by.events, "{made_by.at} visit {segment}")
+}
+
 fn Model.work_in(edit self, positions: [Int], is_edit: Bool) {
   @act()
   visited = @stay?.positions else List<Int>()
@@ -132,7 +153,7 @@ fn Model.work_in(edit self, positions: [Int], is_edit: Bool) {
     return
   }
 
-  if positions != visited { @begin_stay(positions) }
+  if positions != visited { @begin_unlogged_stay(positions) }
   if is_edit and edit @stay is some(stay) { stay.has_edited = true }
 }
 
@@ -142,8 +163,10 @@ fn Word.with_translation(self, was_confirmed: Bool, is_copy: Bool) -> Word {
 
 fn Word.is_unfinished(self) -> Bool { @is_changed_copy or not (@was_confirmed or @is_copy) }
 
+// Puts words in a new segment. The split or merge is the next line, and the next event.
 fn Model.rename(edit self, positions: [Int], id: Str) {
-  for at in positions { @words[at].segment = id }
+  made_by = Reshaping { at: @now, lines: @lines.size + 1, events: @log_with_every_visit.size + 1 }
+  for at in positions { @words[at] = Word { ..@words[at], segment: id, made_by } }
 }
 
 // Takes a step, and returns its event in shorthand, or none if it isn't possible just now.
@@ -258,8 +281,11 @@ fn play(session: Session) -> Played {
   job = quote_of(session.sentences.map(count => (Int(count), "new")))
   var ledger = Ledger.new(job, idle_limit), history = History.new(job)
   for at, step in session.steps {
-    shorthand = model.take_step(step, "s{at}") else continue
-    event = event_of("{model.now} {shorthand}")
+    action = model.take_step(step, "s{at}") else continue
+    shorthand = "{model.now} {action}"
+    model.log.push(shorthand)
+    model.log_with_every_visit.push(shorthand)
+    event = event_of(shorthand)
     ledger.apply(event)
     history.record(ledger, event)
   }
@@ -316,6 +342,18 @@ fn expect_same_time_without_reshaping(session: Session) {
     == play(Session { ..session, steps }).ledger.finish().charges.sum(charge => charge.seconds)
 }
 
+// A logged visit would interrupt a long pause, so here no pause is too long.
+fn expect_same_charges_with_every_visit_logged(session: Session) {
+  Played { model, job, .. } = play(session)
+  if model.log.is_empty() { return }
+  charges = [model.log, model.log_with_every_visit].map(log => {
+    work = work_of(job, log.join(","), idle_limit: model.now)
+    work.charges.map(charge => (charge.at, charge.sentence, charge.stage, charge.seconds))
+  })
+
+  expect charges[0] == charges[1]
+}
+
 // Generated sessions are mostly short. These are long enough to reshape a segment many times, and
 // often stay on one word, so that several events meet in one visit.
 fn long_session(seed: u64) -> Session {
@@ -343,10 +381,15 @@ test "the same session with no splits or merges takes as long" (session: Session
   expect_same_time_without_reshaping(session)
 }
 
+test "it makes no difference whether a visit is logged after a split or merge" (session: Session) {
+  expect_same_charges_with_every_visit_logged(session)
+}
+
 test "long sessions match the model too" (seed: u64) {
   session = long_session(seed)
   expect_same_work(session)
   expect_same_segments(session)
   expect_same_history(session)
   expect_same_time_without_reshaping(session)
+  expect_same_charges_with_every_visit_logged(session)
 }
