@@ -9,9 +9,9 @@ Sentence 1: 14 words, quoted as new, which pays 100%
 
 Sentence 2: 26 words, quoted as new, which pays 100%
   Drafting 3:56, review 0:00, repair 0:00
-  2027-01-04 09:02:08 UTC  [2]   visited: 0:47 drafting
+  2027-01-04 09:02:08 UTC  [2]   visited: 0:22 drafting
   2027-01-04 09:02:30 UTC  [2]   split after word 11 into 2a and 2b
-  2027-01-04 09:02:55 UTC  [2a]  visited: 1:06 drafting
+  2027-01-04 09:02:30 UTC  [2a]  visited: 1:31 drafting
   2027-01-04 09:02:55 UTC  [2a]  edited
   2027-01-04 09:04:00 UTC  [2a]  confirmed
   2027-01-04 09:04:01 UTC  [2b]  visited: 2:03 drafting
@@ -29,18 +29,18 @@ Sentence 3: 18 words, quoted as 75-84%, which pays 60%
   2027-01-04 14:00:41 UTC  [3]  confirmed
 
 Sentence 4: 15 words, quoted as 85-99%, which pays 40%
-  Drafting 0:59, review 0:00, repair 0:00
-  2027-01-04 09:08:37 UTC  [4]    visited: 0:13 drafting
+  Drafting 0:58, review 0:00, repair 0:00
+  2027-01-04 09:08:37 UTC  [4]    visited: 0:08 drafting
   2027-01-04 09:08:37 UTC  [4]    92% match suggested
   2027-01-04 09:08:45 UTC  [4+5]  merged from 4 and 5
-  2027-01-04 09:08:50 UTC  [4+5]  visited: 0:46 drafting (the share of its 15 words)
+  2027-01-04 09:08:45 UTC  [4+5]  visited: 0:50 drafting (the share of its 15 words)
   2027-01-04 09:08:50 UTC  [4+5]  edited (2 times)
   2027-01-04 09:09:50 UTC  [4+5]  confirmed
 
 Sentence 5: 5 words, quoted as 75-84%, which pays 60%
-  Drafting 0:16, review 0:00, repair 0:00
+  Drafting 0:17, review 0:00, repair 0:00
   2027-01-04 09:08:45 UTC  [4+5]  merged from 4 and 5
-  2027-01-04 09:08:50 UTC  [4+5]  visited: 0:16 drafting (the share of its 5 words)
+  2027-01-04 09:08:45 UTC  [4+5]  visited: 0:17 drafting (the share of its 5 words)
   2027-01-04 09:08:50 UTC  [4+5]  edited (2 times)
   2027-01-04 09:09:50 UTC  [4+5]  confirmed
 

@@ -82,11 +82,10 @@ fn visit_entry(charges: [Charge]) -> Entry {
 
 // Puts a sentence's visits among its other entries, and folds repeats, such as a run of edits.
 fn timeline(charges: [Charge], others: [Entry]) -> List<Entry> {
-  var entries = List<Entry>()
+  var entries = copy others
   for visit in charges.chunks_by(charge => charge.event_number) { entries.push(visit_entry(visit)) }
 
-  // The sort is stable, so a visit comes before the edit that began it.
-  entries.extend(others)
+  // The sort is stable, so a visit comes after the split or merge that began it.
   entries.sort_by_int(entry => entry.event_number)
 
   var folded = List<Entry>()

@@ -3,7 +3,7 @@ import ./document { Document, Status, can_merge, can_split, is_unfinished, words
 import ./events { Action, AutoCopy, Event, InvalidEvent }
 import ./quote { Quote, quoted_words }
 import ./stopwatch { Seconds, Stopwatch }
-import ./visits { Charge, Visit, holds, seconds_of }
+import ./visits { Charge, Reshaping, Visit, holds, seconds_of }
 
 pub type Ledger {
   pub readonly document: Document,
@@ -94,9 +94,17 @@ fn Ledger.move(edit self, event: Event, take next: Visit?) {
   @visit = next
 }
 
+// Remembers when a split or a merge made a segment, in case it turns out that she's in it.
+fn Ledger.note_reshaping(edit self, id: Str, at: Moment) {
+  if edit @visit is some(visit) {
+    seconds = visit.seconds + @stopwatch.pause_so_far(at)
+    visit.reshapings[id] = Reshaping { event_number: @event_count, at, seconds }
+  }
+}
+
 // Notes an edit or a confirmation. An editor needn't log a visit when the segment that she's in is
-// split or merged, so her first action in what it became begins one. An action anywhere else, such
-// as "replace all", is no visit.
+// split or merged, so her first action in what it became shows that she has been there since. An
+// action anywhere else, such as "replace all", is no visit.
 fn Ledger.work_in(edit self, id: Str, event: Event) {
   proved require event.action is :edit_text(_) | :confirm(_)
 
@@ -110,8 +118,10 @@ fn Ledger.work_in(edit self, id: Str, event: Event) {
   }
 
   if not visit.segment.has_same_span(segment) {
-    @charges.append(visit.charges())
-    @visit = Visit { event_number: @event_count, at: event.at, id, segment }
+    made = visit.reshapings.get(id) else panic("only a split or a merge changes a span")
+    since: Seconds = visit.seconds - made.seconds
+    @charges.append(Visit { ..visit, seconds: made.seconds }.charges())
+    @visit = Visit { event_number: made.event_number, at: made.at, id, segment, seconds: since }
   }
 
   if event.action is :edit_text(_) and edit @visit is some(current) { current.has_edited = true }
@@ -199,8 +209,15 @@ pub fn Ledger.apply(edit self, event: Event) {
     }
     :suggestion(suggestion) => _ = @document.segment(suggestion.segment)
     :auto_copy(auto_copy) => @receive_copy(auto_copy)
-    :split(split) => @document.split(split)
-    :merge(merge) => @document.merge(merge)
+    :split(split) => {
+      @document.split(split)
+      @note_reshaping(split.left, event.at)
+      @note_reshaping(split.right, event.at)
+    }
+    :merge(merge) => {
+      @document.merge(merge)
+      @note_reshaping(merge.into, event.at)
+    }
   }
 }
 

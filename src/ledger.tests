@@ -36,13 +36,20 @@ test "a copy that arrives as she enters is repaired, but one that follows her dr
 
 test "both halves of a split sentence are charged to it" {
   expect charged("0 visit 2, 5 split 2 12 a b, 8 edit a, 20 confirm a, 20 visit b, 50 confirm b")
-    == "2 drafting 8, 2 drafting 12, 2 drafting 30"
+    == "2 drafting 5, 2 drafting 15, 2 drafting 30"
   expect replay("0 split 2 12 a b, 1 confirm a, 1 copy a 3").unfinished == Set.of([Size(0), 1])
 }
 
 test "time before a merge stays put, and time after it is shared by words" {
   expect charged("0 visit 1, 10 merge 1 2 1, 12 edit 1, 52 confirm 1")
-    == "1 drafting 12, 1 drafting 10, 2 drafting 30"
+    == "1 drafting 10, 1 drafting 10, 2 drafting 32"
+}
+
+test "a split or merge in a long pause divides the five minutes that count" {
+  expect charged("0 visit 1, 100 merge 1 2 m, 900 edit m")
+    == "1 drafting 100, 1 drafting 50, 2 drafting 150"
+  expect charged("0 visit 1, 800 merge 1 2 m, 900 edit m")
+    == "1 drafting 300, 1 drafting 0, 2 drafting 0"
 }
 
 test "a copy earns nothing from her work in a segment that it was split from" {

@@ -23,6 +23,11 @@ table is_timed(action: Action) -> Bool {
   :suggestion(_) or :auto_copy(_) or :split(_) or :merge(_) => false
 }
 
+// Returns the seconds that count so far in the pause since her last action.
+pub fn Stopwatch.pause_so_far(self, now: Moment) -> Seconds {
+  min(now.seconds() - (@last_action else now).seconds(), @idle_limit)
+}
+
 // Returns the seconds that this event shows her to have worked since her last action. Events have
 // to come in order of time.
 pub fn Stopwatch.observe(edit self, event: Event) -> Seconds {

@@ -15,13 +15,17 @@ table stage(status: Status, has_edited: Bool) -> Stage {
   :confirmed   | _     => :review
 }
 
+// A split or a merge during a visit, and the seconds that the visit had counted by then.
+pub data Reshaping { event_number: Int, at: Moment, seconds: Seconds }
+
 pub data Visit {
   event_number: Int,  // of the event that began it
   at: Moment,
   id: Text,
-  segment: Segment,  // as it was when the visit began
+  segment: Segment,  // as it was when she was first known to be in it
   seconds: Seconds = 0,
   has_edited: Bool = false,
+  reshapings: Map<Text, Reshaping> = Map(),  // what made each segment that's newer than this one
 }
 
 // One piece's part of a visit.
