@@ -51,6 +51,14 @@ spec fn takes_her_to(sentence: Int, action: Action, visit: Visit?, document: Doc
   }
 }
 
+spec fn made_by(action: Action) -> List<Text> {
+  match action {
+    :split(split) => [split.left, split.right]
+    :merge(merge) => [merge.into]
+    else => []
+  }
+}
+
 // Only a claim calls this, since a claim can't call a method that edits.
 fn after_observing(take stopwatch: Stopwatch, event: Event) -> Stopwatch {
   _ = stopwatch.observe(event)
@@ -189,6 +197,26 @@ pub fn Ledger.apply(edit self, event: Event) {
   }
 
   claim if succeeds and event.action is :leave { @visit is none }
+
+  // A segment gets none of the time from before she arrived. That was when she visited it, or else
+  // when it was made from the one that she was in.
+  claim if succeeds and event.action is :visit(_) { @visit?.seconds == 0 }
+  claim if succeeds and event.action is :edit_text(place) | :confirm(place) {
+    if old @visit is some(before) and @visit is some(now) {
+      so_far = before.seconds + @stopwatch.worked - old @stopwatch.worked
+      if now.segment == before.segment {
+        now.seconds == so_far
+      } else {
+        before.reshapings.get(place.segment) is some(made) and now.seconds == so_far - made.seconds
+      }
+    }
+  }
+
+  claim if succeeds and @visit is some(now) {
+    every id in made_by(event.action) {
+      now.reshapings.get(id)?.seconds == now.seconds + @stopwatch.pause_so_far(event.at)
+    }
+  }
 
   if @latest is some(latest) and event.at < latest {
     fail InvalidEvent { reason: "its time is earlier than the event before it" }
