@@ -1,5 +1,5 @@
 // Replays the editor's log, and keeps account of where each second of work went.
-import ./document { Document, Status, can_merge, can_split, is_unfinished, words_in }
+import ./document { Document, Segment, Status, can_merge, can_split, is_unfinished, words_in }
 import ./events { Action, AutoCopy, Event, InvalidEvent }
 import ./quote { Quote, quoted_words }
 import ./stopwatch { Seconds, Stopwatch }
@@ -48,6 +48,20 @@ spec fn takes_her_to(sentence: Int, action: Action, visit: Visit?, document: Doc
       and current.segment.start < to.end
       and to.start < current.segment.end
     else => false
+  }
+}
+
+// Says whether `charges` are the `earlier` ones, and then each piece's share of a visit's time.
+spec fn is_visit_charged(charges: [Charge], earlier: List<Charge>, visit: Visit?) -> Bool {
+  seconds = charges.sum(charge => charge.seconds) - earlier.sum(charge => charge.seconds)
+  visit is some(ended)
+    and seconds >= 0
+    and charges == earlier + Visit { ..ended, seconds }.charges()
+}
+
+spec fn has_same_words(segment: Segment, other: Segment) -> Bool {
+  segment.pieces.size == other.pieces.size and every at, piece in segment.pieces {
+    piece.sentence == other.pieces[at].sentence and piece.words == other.pieces[at].words
   }
 }
 
@@ -178,6 +192,9 @@ pub fn Ledger.apply(edit self, event: Event) {
     @stopwatch == old @stopwatch and @charges == old @charges
   }
 
+  // Nothing is charged but the visit that was under way, and that's shared by word count.
+  claim @charges == old @charges or is_visit_charged(@charges, old @charges, old @visit)
+
   // A sentence earns time only while she's visiting it, and only her own action takes her there.
   claim every sentence: Int {
     if not is_visiting(old @visit, sentence) {
@@ -197,6 +214,13 @@ pub fn Ledger.apply(edit self, event: Event) {
   }
 
   claim if succeeds and event.action is :leave { @visit is none }
+
+  // A visit keeps the words that share its time, unless she has gone on to a whole segment.
+  claim if succeeds and old @visit is some(before) and @visit is some(now) {
+    has_same_words(now.segment, before.segment)
+      or (event.action is :visit(place) | :edit_text(place) | :confirm(place)
+        and (old @document).segments.get(place.segment) == now.segment)
+  }
 
   // A segment gets none of the time from before she arrived. That was when she visited it, or else
   // when it was made from the one that she was in.
@@ -256,6 +280,7 @@ pub fn Ledger.finish(self) -> Work {
   }
 
   claim result.charges.sum(charge => charge.seconds) == @stopwatch.worked
+  claim result.charges == @charges or is_visit_charged(result.charges, @charges, @visit)
   claim every sentence: Int {
     if not is_visiting(@visit, sentence) {
       seconds_of(result.charges, sentence) == seconds_of(@charges, sentence)
