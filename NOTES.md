@@ -9,6 +9,18 @@
 - **Underpaid compared with what?** With what she earned per hour on the same job's full-rate
   sentences, unless she names an hourly rate.
 - **Whose time is it in a merged segment?** The log can't say, so it's shared by word count.
+- **Should an unfinished job get verdicts?** It does, with a note, on the whole quote's fees. They can
+  be wrong either way. With a tenth of the full-rate words done, the benchmark is ten times too high,
+  so a band that paid well is UNDERPAID. A band that she hasn't started is covered, and with `--hourly`
+  an empty log says that no band is underpaid. It could instead judge only the finished sentences, or
+  give no verdict.
+- **Can a split leave a side with no words?** Not today. So if she merges a sentence that has none,
+  such as "***", with its neighbor and then undoes that, the whole log is refused. Allowing it needs a
+  way for the log to say which side such a sentence goes to.
+- **Where is she after a split or merge, if she moves on without an edit or a confirmation?** Still
+  with the words that she was visiting, since merging a copy in isn't a visit to it. So a sentence that
+  she merged in and only read earns nothing, and one that she split off goes on sharing her time, even
+  if a copy then fills it. It could instead count as a visit to the merged segment, or the left half.
 
 ## Rules that must always hold
 1. Splitting or merging never changes how many source words I translated.
@@ -29,6 +41,7 @@
 - It's the start of a long pause that counts, so a split or merge after the idle limit gives none of
   that pause to the new segment.
 - A copy that lands in the segment she's in, before she has edited it, makes that a visit to a copy.
+  That holds even if she has just confirmed it, so the whole visit is then review and not drafting.
   A copy over a confirmed translation makes it a copy again.
 - An edit or a confirmation that isn't a visit, as from "replace all", still puts a copy under repair
   or confirms it.

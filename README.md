@@ -69,7 +69,8 @@ At first each sentence is a segment, with the same id.
 - Time in a merged segment is shared among its sentences by word count.
 - If the segment that you're in is split or merged, your first edit or confirmation in what it became
   counts as a visit to that, from the moment that it was made. One in any other segment, as from
-  "replace all", isn't a visit.
+  "replace all", isn't a visit. If you move on without either, the time stays with the words that you
+  were visiting.
 
 ## What's proved, and what's tested
 ### Proved, and where each proof stops
@@ -81,8 +82,9 @@ At first each sentence is a segment, with the same id.
   worked. Each sentence in a merged segment, or each part of one that was split, gets within a second
   of its share of a visit by word count. Which stage gets the time is only tested.
 - **Copies.** A sentence, and so an automatic copy, earns time only while you're visiting it, and only
-  a visit, as described above, takes you to it. A `visit` or a `leave` ends the one before. Telling
-  what a split or merged segment became uses its place in the text, which is only tested.
+  a visit, as described above, takes you to it. A `visit` or a `leave` ends the one before, and a
+  `visit` brings no earlier time with it. When the segment that you're in is split or merged, telling
+  what it became, and at which second, is only tested.
 - **Bands.** Once the quote's JSON has been read, each sentence has the words and the band that it
   gives. Each band's words, fee and time are those of the sentences that were quoted in it, and the
   bands together leave out no word and no second.

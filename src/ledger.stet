@@ -236,6 +236,7 @@ pub fn Ledger.apply(edit self, event: Event) {
     }
   }
 
+  // A split or a merge notes how long the visit has lasted, for each segment that it makes.
   claim if succeeds and @visit is some(now) {
     every id in made_by(event.action) {
       now.reshapings.get(id)?.seconds == now.seconds + @stopwatch.pause_so_far(event.at)
