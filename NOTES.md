@@ -1,14 +1,6 @@
 # Notes
 
 ## Open questions
-- **Which editor?** SPEC.md names none, so the quote and the log have formats of their own, which
-  README.md gives. A real editor's export has to be converted.
-- **Where is a repair?** "Repairs to a translation that was automatically copied elsewhere" is read
-  as work on the copy, and is charged to the sentence that received it. Going back to correct the
-  original is review of the original.
-- **Underpaid compared with what?** With what she earned per hour on the same job's full-rate
-  sentences, unless she names an hourly rate.
-- **Whose time is it in a merged segment?** The log can't say, so it's shared by word count.
 - **Should an unfinished job get verdicts?** It does, with a note, on the whole quote's fees. They can
   be wrong either way. With a tenth of the full-rate words done, the benchmark is ten times too high,
   so a band that paid well is UNDERPAID. A band that she hasn't started is covered, and with `--hourly`
@@ -17,10 +9,6 @@
 - **Can a split leave a side with no words?** Not today. So if she merges a sentence that has none,
   such as "***", with its neighbor and then undoes that, the whole log is refused. Allowing it needs a
   way for the log to say which side such a sentence goes to.
-- **Where is she after a split or merge, if she moves on without an edit or a confirmation?** Still
-  with the words that she was visiting, since merging a copy in isn't a visit to it. So a sentence that
-  she merged in and only read earns nothing, and one that she split off goes on sharing her time, even
-  if a copy then fills it. It could instead count as a visit to the merged segment, or the left half.
 
 ## Rules that must always hold
 1. Splitting or merging never changes how many source words I translated.
@@ -32,6 +20,12 @@
 6. A quote or a log that makes no sense is refused, and never turned into figures.
 
 ## Other rules
+- The quote and the log have the program's own formats, so an editor's export has to be converted.
+- A repair is work on the copy, and is charged to the sentence that received it. Going back to correct
+  the original is review of the original.
+- Merging a sentence in isn't a visit to it. So if she moves on from a split or merge without an edit
+  or a confirmation, a sentence that she merged in and only read earns nothing, and one that she split
+  off goes on sharing her time, even if a copy then fills it.
 - Fees are for the whole quote, finished or not. The report warns if any sentence is unconfirmed, and
   doesn't count an untouched copy as one.
 - Time is counted in whole seconds, and shown in UTC. A log that ends during a visit counts up to her
