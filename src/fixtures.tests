@@ -47,6 +47,7 @@ fn number(text: Str) -> Int {
 // Replays events in shorthand, separated by commas.
 pub fn work_of(job: Quote, log: Str, idle_limit: Int = 300) -> Work {
   var ledger = Ledger.new(job, idle_limit)
+  if log.is_empty() { return ledger.finish() }
   for shorthand in log.split(',') { ledger.apply(event_of(shorthand)) }
   ledger.finish()
 }
