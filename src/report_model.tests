@@ -24,14 +24,14 @@ type Time = Int where 0 <= it <= 40
 type WholeRate = Int where 1 <= it <= 200
 
 // `times` has the seconds of drafting, review and repair.
-data Sentence { band: BandNumber, words: WordCount, times: [Time; 3] }
+data Sentence { band: BandNumber, words: WordCount, times: [Time; 3], is_finished: Bool = true }
 type Sentences = List<Sentence> where it.size <= 6
 data Job { bands: [Pays; 3], sentences: Sentences, hourly: WholeRate? }
 
 data Totals { words: Int, fee: Int, times: List<Int>, seconds: Int }
 
-fn Job.totals(self, is_wanted: fn(Int) -> Bool) -> Totals {
-  chosen = @sentences.filter(sentence => is_wanted(sentence.band))
+fn Job.totals(self, is_wanted: fn(Sentence) -> Bool) -> Totals {
+  chosen = @sentences.filter(is_wanted)
   times = List.filled_by(3, stage => chosen.sum(sentence => Int(sentence.times[stage])))
   Totals {
     words: chosen.sum(sentence => Int(sentence.words)),
@@ -41,7 +41,13 @@ fn Job.totals(self, is_wanted: fn(Int) -> Bool) -> Totals {
   }
 }
 
-fn Job.full_rate(self) -> Totals { @totals(band => @bands[band].text == "100%") }
+fn Job.in_band(self, band: Int) -> Totals {
+  @totals(each => each.is_finished and each.band == band)
+}
+
+fn Job.full_rate(self) -> Totals {
+  @totals(each => each.is_finished and @bands[each.band].text == "100%")
+}
 
 // Returns a fee, and the seconds that it should pay for.
 fn Job.benchmark(self) -> (Int, Int)? {
@@ -71,6 +77,10 @@ fn nearest_cent(fee: Int, parts: Int) -> Text {
 
 fn minutes(seconds: Int) -> Text { "{seconds / 60}:{(seconds % 60).zero_pad(2)}" }
 
+fn time_cells(row: Totals) -> Text {
+  "{row.words} {row.times.map(minutes).join(" ")} {minutes(row.seconds)}"
+}
+
 fn Job.time_line(self, name: Str, row: Totals) -> Text {
   full = @full_rate()
   pace = if row.words == 0 { "-" } else { "{(F64(row.seconds) / F64(row.words)).to_fixed(1)}s" }
@@ -80,7 +90,7 @@ fn Job.time_line(self, name: Str, row: Totals) -> Text {
       "{least(percent => percent * full.seconds * row.words >= 100 * row.seconds * full.words)}%"
   }
 
-  "{name} {row.words} {row.times.map(minutes).join(" ")} {minutes(row.seconds)} {pace} {effort}"
+  "{name} {time_cells(row)} {pace} {effort}"
 }
 
 fn Job.pay_line(self, name: Str, pays: Str, row: Totals) -> Text {
@@ -95,12 +105,16 @@ fn Job.pay_line(self, name: Str, pays: Str, row: Totals) -> Text {
 }
 
 fn Job.conclusion(self) -> List<Text> {
+  if not @sentences.any(each => each.is_finished) {
+    return ["No sentence is finished, so there's no verdict."]
+  }
+
   benchmark = @benchmark()
     else return ["No full-rate words were timed, so there's no verdict. Give a rate with --hourly."]
 
   var found = List<Text>()
   for band, pays in @bands {
-    row = @totals(each => each == band)
+    row = @in_band(band)
     if covers(row.fee, row.seconds, benchmark) { continue }
     if row.words == 0 {
       found.push("b{band} took time, and has no words to pay for it.")
@@ -118,23 +132,36 @@ fn Job.conclusion(self) -> List<Text> {
 
 // The model's report, with one space between columns.
 fn Job.expected(self) -> List<Text> {
-  var lines: List<Text> = [
+  var times: List<Text> = [
     "Time (effort is time per word, where full-rate sentences are 100%)",
     "Band Words Drafting Review Repair Total Per word Effort",
   ]
-  for band in 0..3 {
-    lines.push(@time_line("b{band}", @totals(each => each == band)))
-  }
-
-  lines.push(@time_line("Whole job", @totals(_ => true)))
-
-  lines += ["", "Pay (the full rate is 0.1 EUR a word)", "Band Pays Fee Per hour Short by Verdict"]
+  var fees: List<Text> = [
+    "Pay (the full rate is 0.1 EUR a word)",
+    "Band Pays Fee Per hour Short by Verdict",
+  ]
   for band, pays in @bands {
-    lines.push(@pay_line("b{band}", pays.text, @totals(each => each == band)))
+    times.push(@time_line("b{band}", @in_band(band)))
+    fees.push(@pay_line("b{band}", pays.text, @in_band(band)))
   }
 
-  lines += [@pay_line("Whole job", "-", @totals(_ => true)), ""]
-  lines + @conclusion()
+  left = @sentences.count(each => not each.is_finished)
+  judged = if left == 0 { "Whole job" } else { "Finished" }
+  times.push(@time_line(judged, @totals(each => each.is_finished)))
+  fees.push(@pay_line(judged, "-", @totals(each => each.is_finished)))
+
+  var ending = @conclusion()
+  if left > 0 {
+    rest = @totals(each => not each.is_finished)
+    whole = @totals(_ => true)
+    times += ["Unfinished {time_cells(rest)} - -", "Whole job {time_cells(whole)} - -"]
+    fees.push("Unfinished - {nearest_cent(rest.fee, 1)} - - -")
+    fees.push("Whole job - {nearest_cent(whole.fee, 1)} - - -")
+    count = if left == 1 { "1 sentence" } else { "{left} sentences" }
+    ending += ["", "Note: {count} still unconfirmed, and left out of the bands."]
+  }
+
+  times + [""] + fees + [""] + ending
 }
 
 // The program's report, in the same form.
@@ -145,8 +172,9 @@ fn Job.printed(self) -> List<Text> {
     quote_file(bands, @sentences.map(each => (Int(each.words), names[each.band][..])))
   )
 
-  var charges = List<Charge>()
+  var charges = List<Charge>(), unfinished = Set<Size>()
   for at, sentence in @sentences {
+    if not sentence.is_finished { unfinished.add(at) }
     for stage in Stage.all {
       charges.push(Charge {
         event_number: at,
@@ -161,13 +189,16 @@ fn Job.printed(self) -> List<Text> {
     }
   }
 
-  work = Work { charges, idle: 0, unvisited_actions: 0, unfinished: Set() }
+  work = Work { charges, idle: 0, unvisited_actions: 0, unfinished }
   text = report.render(job, work, @hourly.map(rate => Amount.units(rate * 100_000_000)))
   text.lines().map(line => line.words().list().join(" "))
 }
 
 test "every figure and verdict in the report matches the model" (job: Job) {
   expect job.printed() == job.expected()
+
+  done = Job { ..job, sentences: job.sentences.map(each => Sentence { ..each, is_finished: true }) }
+  expect done.printed() == done.expected()
 }
 
 test "so they do around a tie, whichever bands make up the full rate" {
@@ -179,4 +210,16 @@ test "so they do around a tie, whichever bands make up the full rate" {
   ]
   job = Job { bands, sentences, hourly: each(none, some(60)) }
   expect job.printed() == job.expected()
+}
+
+// Returns the bands' rows and the conclusion.
+fn Job.judgments(self) -> List<Text> {
+  others = ["", "Finished", "Unfinished", "Whole", "Note:"]
+  @printed().filter(line => not others.has(line.cut(' ').0))
+}
+
+// This needs no model. Whatever the unfinished sentences hold, they can't sway a verdict.
+test "the bands are judged as if only the finished sentences had been quoted" (job: Job) {
+  finished = Job { ..job, sentences: job.sentences.filter(each => each.is_finished) }
+  expect job.judgments() == finished.judgments()
 }
