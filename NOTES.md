@@ -1,11 +1,6 @@
 # Notes
 
 ## Open questions
-- **Should an unfinished job get verdicts?** It does, with a note, on the whole quote's fees. They can
-  be wrong either way. With a tenth of the full-rate words done, the benchmark is ten times too high,
-  so a band that paid well is UNDERPAID. A band that she hasn't started is covered, and with `--hourly`
-  an empty log says that no band is underpaid. It could instead judge only the finished sentences, or
-  give no verdict.
 - **Can a split leave a side with no words?** Not today. So if she merges a sentence that has none,
   such as "***", with its neighbor and then undoes that, the whole log is refused. Allowing it needs a
   way for the log to say which side such a sentence goes to.
@@ -16,8 +11,11 @@
    to one sentence.
 3. An automatic copy earns no working time until I visit it.
 4. A sentence keeps the band that it was quoted in, whatever suggestions arrive later.
-5. I'm told that a band underpaid me exactly when it earned less per hour than the benchmark.
+5. I'm told that a band underpaid me exactly when its finished sentences earned less per hour than
+   the benchmark.
 6. A quote or a log that makes no sense is refused, and never turned into figures.
+7. An unfinished sentence's words, time and fee never count toward a verdict or the benchmark.
+8. Every quoted word and every second that I worked is in exactly one band's row or in `Unfinished`.
 
 ## Other rules
 - The quote and the log have the program's own formats, so an editor's export has to be converted.
@@ -26,8 +24,9 @@
 - Merging a sentence in isn't a visit to it. So if she moves on from a split or merge without an edit
   or a confirmation, a sentence that she merged in and only read earns nothing, and one that she split
   off goes on sharing her time, even if a copy then fills it.
-- Fees are for the whole quote, finished or not. The report warns if any sentence is unconfirmed, and
-  doesn't count an untouched copy as one.
+- A quote with no sentences has none that's finished, so it gets no verdict.
+- If some sentences are finished, but none at the full rate that took time, the report says that no
+  full-rate words were timed, even if unfinished ones were.
 - Time is counted in whole seconds, and shown in UTC. A log that ends during a visit counts up to her
   last visit, edit or confirmation.
 - Splits, merges, copies and suggestions don't interrupt a pause. An edit or a confirmation in a
@@ -39,7 +38,8 @@
   A copy over a confirmed translation makes it a copy again.
 - An edit or a confirmation that isn't a visit, as from "replace all", still puts a copy under repair
   or confirms it.
-- An empty log is accepted. If there's a benchmark, a band that has words and took no time is covered.
+- An empty log is accepted.
+- If there's a benchmark, a band whose finished sentences have words and took no time is covered.
 - A suggestion doesn't make a sentence a copy, so a first visit to an exact match is drafting.
 - A sentence may have no words. It then counts as one word when a merged segment's time is shared.
 - A shared visit's running total is rounded to the nearest second (to even at a tie) after each
@@ -49,7 +49,7 @@
 - All the bands that pay 100% are pooled as the full rate, and each is still judged like any other.
 - Fees are exact until they're printed to the nearest cent, so rows may not add up to the whole job's.
   Shortfalls, effort and needed percentages are rounded up.
-- The whole job's shortfall lets generous bands offset the underpaid ones.
+- The shortfall of `Whole job`, or of `Finished`, lets generous bands offset the underpaid ones.
 - A word rate has at most four decimal places, and a percentage two. A job whose full price is over
   about 92 billion is refused, as is a shortfall too large to hold.
 - The quote may have no unknown fields. The log's are skipped, as are its blank lines, but an unknown

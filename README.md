@@ -40,6 +40,17 @@ A band is underpaid if it earned less per hour than the job's full-rate sentence
 it at the time. A log named `-` is read from standard input. The exit code is 1 for a quote or a log
 that makes no sense, 2 for a wrong option or a file that can't be read, and 3 if output was lost.
 
+## A job that isn't finished
+Only finished sentences are judged. A sentence is finished once all of it is confirmed, or is an
+automatic copy that you haven't edited. While any is unfinished:
+- The bands' rows, the full rate, the benchmark and the findings leave out all its words, time and fee.
+- Both tables have two more rows. `Finished` totals the bands and is judged, and `Unfinished` totals
+  the other sentences. `Whole job` still has everything, but it and `Unfinished` aren't judged.
+- The first note says how many sentences were left out. The other notes cover the whole log.
+
+If no sentence is finished, there's no verdict, even with `--hourly`. The log can't say whether you'll
+come back to an untouched copy, so **repetitions may look better than they are until the job ends.**
+
 ## The quote
 A JSON file like [sample/quote.json](sample/quote.json), with the `currency`, the full `word_rate`,
 the `bands` (each with a `name` and a `pays_percent`), and the `sentences` in the order of the source
@@ -86,11 +97,13 @@ At first each sentence is a segment, with the same id.
   `visit` brings no earlier time with it. When the segment that you're in is split or merged, telling
   what it became, and at which second, is only tested.
 - **Bands.** Once the quote's JSON has been read, each sentence has the words and the band that it
-  gives. Each band's words, fee and time are those of the sentences that were quoted in it, and the
-  bands together leave out no word and no second.
-- **Verdicts.** The benchmark is your `--hourly`, or else the pooled fee and time of exactly the bands
-  that pay 100%. A band's cell in the pay table says UNDERPAID exactly when it earned less per hour
-  than that, and so does the whole job's. The findings below the table are for just those bands, and
+  gives. Each band's words, fee and time are those of the finished sentences that were quoted in it,
+  and `Unfinished` has those of all the other sentences. Together they have each word and each second
+  once, and add up to `Whole job`.
+- **Verdicts.** The benchmark is your `--hourly`, or else the pooled fee and time of the finished
+  sentences in exactly the bands that pay 100%. A band's cell in the pay table says UNDERPAID exactly when it earned less per hour
+  than that, and so does the cell for the bands' total. A row that holds an unfinished sentence has no
+  verdict. The findings below the table are for just those bands, and
   each needed percentage is the least whole one that would have paid. Given a fee and a time, the
   shortfall is the fewest cents that make up the difference, and given two totals, the effort is
   their ratio of time per word, rounded up. Laying out the tables, wording the findings, filling

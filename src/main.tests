@@ -66,7 +66,7 @@ test "the history counts a pause as the report does" with scenarios {
       .words()
       .list()
       .join(" ")
-      .contains(" new 60 {time} ")
+      .contains(" new 14 {time} ")
   })
 }
 

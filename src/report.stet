@@ -4,12 +4,25 @@ import ./display { clock, number_table, percent_text }
 import ./ledger { Work }
 import ./pay { Benchmark, HourlyRate, earns_less, is_benchmark, is_needed }
 import ./quote { Percent, Quote }
-import ./tally { Tally, are_band_tallies, at_full_rate, band_fee, band_seconds, seconds_in }
+import ./tally {
+  Progress, Tally, all_seconds, all_words, are_band_tallies, at_full_rate, band_fee, band_seconds,
+  band_words, seconds_in,
+}
 
-// A line of both tables: a band, or the whole job, which has no one percentage.
-data Row { name: Text, pays: Percent?, tally: Tally }
+// A line of both tables: a band, or a total, which has no one percentage. A row that has
+// unfinished sentences isn't judged, since its time isn't yet all that its fee has to pay for.
+data Row { name: Text, pays: Percent? = none, tally: Tally, is_judged: Bool = true }
 
 const blank = "-"
+
+// Returns the cells under "Per word" and "Effort".
+fn pace_cells(tally: Tally, full_rate: Tally) -> List<Text> {
+  Tally { words, times, .. } = tally
+  [
+    if words == 0 { blank } else { "{(F64(times.total()) / F64(words)).to_fixed(1)}s" },
+    pay.effort_percent(tally, full_rate).map(effort => "{effort}%") else blank,
+  ]
+}
 
 fn time_table(rows: [Row], full_rate: Tally) -> Text {
   var lines: List<List<Text>> = [
@@ -17,16 +30,17 @@ fn time_table(rows: [Row], full_rate: Tally) -> Text {
   ]
   for row in rows {
     Tally { words, times, .. } = row.tally
-    lines.push([
+    cells: List<Text> = [
       row.name,
       words.with_commas(),
       clock(times.drafting),
       clock(times.review),
       clock(times.repair),
       clock(times.total()),
-      if words == 0 { blank } else { "{(F64(times.total()) / F64(words)).to_fixed(1)}s" },
-      pay.effort_percent(row.tally, full_rate).map(effort => "{effort}%") else blank,
-    ])
+    ]
+    lines.push(
+      cells + if row.is_judged { pace_cells(row.tally, full_rate) } else { [blank, blank] }
+    )
   }
 
   number_table(lines, 7)
@@ -53,6 +67,7 @@ fn verdict_cells(tally: Tally, benchmark: Benchmark?) -> List<Text> {
 
 fn pay_table(rows: [Row], benchmark: Benchmark?) -> Text {
   // Each row has a line under the headings, which ends in UNDERPAID exactly when it's underpaid.
+  // One that isn't judged has no verdict at all.
   claim if succeeds {
     last number_table(_, _) returned printed and result == printed
   }
@@ -62,20 +77,30 @@ fn pay_table(rows: [Row], benchmark: Benchmark?) -> Text {
       line = cells[at + 1]
       line.size == 6
         and line[0] == row.name
-        and (line[5] == "UNDERPAID") == is_underpaid(row.tally, benchmark)
+        and if row.is_judged {
+          (line[5] == "UNDERPAID") == is_underpaid(row.tally, benchmark)
+        } else {
+          line[3] == blank and line[4] == blank and line[5] == blank
+        }
     }
   }
 
   var lines: List<List<Text>> = [["Band", "Pays", "Fee", "Per hour", "Short by", "Verdict"]]
   for row in rows {
-    per_hour = pay.per_hour(row.tally.fee, row.tally.times.total())
-    cells: List<Text> = [
+    var cells: List<Text> = [
       row.name,
       row.pays.map(percent_text) else blank,
       pay.to_cents(row.tally.fee).text().with_commas(),
-      per_hour.map(rate => rate.text().with_commas()) else blank,
     ]
-    lines.push(cells + verdict_cells(row.tally, benchmark))
+    if row.is_judged {
+      per_hour = pay.per_hour(row.tally.fee, row.tally.times.total())
+      cells.push(per_hour.map(rate => rate.text().with_commas()) else blank)
+      cells += verdict_cells(row.tally, benchmark)
+    } else {
+      cells += [blank, blank, blank]
+    }
+
+    lines.push(cells)
   }
 
   number_table(lines, 4)
@@ -130,8 +155,8 @@ fn conclusion(quote: Quote, tallies: [Tally], benchmark: Benchmark, is_own_rate:
 fn caveats(work: Work) -> Text {
   var text = ""
   if not work.unfinished.is_empty() {
-    text.add("Note: {work.unfinished.size.with_noun("sentence")} still unconfirmed. ")
-    text.add("The fees are for the whole job, so the hourly figures may be too high.\n")
+    sentences = work.unfinished.size.with_noun("sentence")
+    text.add("Note: {sentences} still unconfirmed, and left out of the bands.\n")
   }
 
   estimated = work.charges.sum(charge => if charge.is_estimate { charge.seconds } else { 0 })
@@ -151,8 +176,8 @@ fn caveats(work: Work) -> Text {
   text
 }
 
-// Says whether this is the benchmark for a job: her own rate, or else what was earned in all the
-// bands that pay 100%.
+// Says whether this is the benchmark for a job: her own rate, or else what the finished
+// sentences earned in all the bands that pay 100%.
 spec fn is_job_benchmark(
   chosen: Benchmark?,
   quote: Quote,
@@ -162,46 +187,99 @@ spec fn is_job_benchmark(
   is_benchmark(
     chosen,
     hourly,
-    at_full_rate(quote, band => band_fee(quote, band)),
-    at_full_rate(quote, band => band_seconds(quote, work.charges, band)),
+    at_full_rate(quote, band => band_fee(quote, work, :finished, band)),
+    at_full_rate(quote, band => band_seconds(quote, work, :finished, band)),
   )
 }
 
-// Says whether there's a row for each band, with its own fee and time, and then one for them all.
+// Says whether a tally has the words, fee and time of all the sentences that have this progress.
+spec fn is_total(tally: Tally, quote: Quote, work: Work, progress: Progress) -> Bool {
+  tally.words == all_words(quote, work, progress)
+    and tally.fee.units
+      == range_list(0, quote.bands.size).sum(band => band_fee(quote, work, progress, band))
+    and seconds_in(tally) == all_seconds(work, progress)
+}
+
+// Says whether there's a row for each band, with its own finished sentences, and then one for them
+// all. Those are judged. The two that follow, if any sentence is unfinished, are not.
 spec fn are_job_rows(rows: [Row], quote: Quote, work: Work) -> Bool {
   bands = quote.bands.size
-  rows.size == bands + 1
+  rows.size == bands + (if work.unfinished.is_empty() { 1 } else { 3 })
+    and every at, row in rows { row.is_judged == (at <= bands) }
     and every band in 0..bands {
       rows[band].name == quote.bands[band].name
-        and rows[band].tally.fee.units == band_fee(quote, band)
-        and seconds_in(rows[band].tally) == band_seconds(quote, work.charges, band)
+        and rows[band].tally.words == band_words(quote, work, :finished, band)
+        and rows[band].tally.fee.units == band_fee(quote, work, :finished, band)
+        and seconds_in(rows[band].tally) == band_seconds(quote, work, :finished, band)
     }
-    and rows[bands].tally.fee.units == range_list(0, bands).sum(band => band_fee(quote, band))
-    and seconds_in(rows[bands].tally) == work.charges.sum(charge => charge.seconds)
+    and is_total(rows[bands].tally, quote, work, :finished)
+    and (work.unfinished.is_empty() or is_total(rows[bands + 1].tally, quote, work, :unfinished))
+}
+
+// Says whether the bands' rows and any for unfinished sentences add up to all the quoted words and
+// all her time, and the last row has all of those and the whole fee.
+spec fn has_everything_once(rows: [Row], quote: Quote, work: Work) -> Bool {
+  bands = quote.bands.size
+  if rows.size <= bands { return false }
+
+  rest = rows.get(bands + 1)?.tally else Tally {}
+  whole = rows[rows.size - 1].tally
+  whole.words == quote.sentences.sum(each => each.words)
+    and seconds_in(whole) == work.charges.sum(charge => charge.seconds)
+    and rows[..bands].sum(row => row.tally.words) + rest.words == whole.words
+    and rows[..bands].sum(row => seconds_in(row.tally)) + seconds_in(rest) == seconds_in(whole)
+    and rows[..bands].sum(row => row.tally.fee.units) + rest.fee.units == whole.fee.units
+}
+
+// `tallies` has each band's finished sentences.
+fn job_rows(quote: Quote, work: Work, tallies: [Tally]) -> List<Row> {
+  proved require are_band_tallies(tallies, quote, work, :finished)
+  proved require tallies.sum(each => each.words) == all_words(quote, work, :finished)
+  proved require tallies.sum(each => seconds_in(each)) == all_seconds(work, :finished)
+  claim are_job_rows(result, quote, work)
+  claim has_everything_once(result, quote, work)
+
+  var rows = List<Row>()
+  for at, band in quote.bands {
+    invariant rows.size == at and every done, row in rows {
+      row.is_judged and row.name == quote.bands[done].name and row.tally == tallies[done]
+    }
+
+    rows.push(Row { name: band.name, pays: band.pays_percent, tally: tallies[at] })
+  }
+
+  proof tally.progress_divides_job(quote, work)
+  finished = tally.combine(tallies)
+  prove is_total(finished, quote, work, :finished)
+  if work.unfinished.is_empty() { return rows + [Row { name: "Whole job", tally: finished }] }
+
+  unfinished = tally.combine(tally.by_band(quote, work, :unfinished))
+  prove is_total(unfinished, quote, work, :unfinished)
+  rows + [
+    Row { name: "Finished", tally: finished },
+    Row { name: "Unfinished", tally: unfinished, is_judged: false },
+    Row { name: "Whole job", tally: tally.combine([finished, unfinished]), is_judged: false },
+  ]
 }
 
 pub fn render(quote: Quote, work: Work, hourly: HourlyRate?) -> Text {
   // The verdicts and the findings are about this job's own figures, and use the same benchmark.
   claim before pay_table(judged, against) {
-    are_job_rows(judged, quote, work) and is_job_benchmark(against, quote, work, hourly)
+    are_job_rows(judged, quote, work)
+      and has_everything_once(judged, quote, work)
+      and is_job_benchmark(against, quote, work, hourly)
   }
 
   claim before findings(priced, judged, against) {
     priced == quote
-      and are_band_tallies(judged, quote, work.charges)
+      and are_band_tallies(judged, quote, work, :finished)
       and is_job_benchmark(against, quote, work, hourly)
   }
 
-  tallies = tally.by_band(quote, work.charges)
+  tallies = tally.by_band(quote, work, :finished)
   full_rate = tally.full_rate(quote, tallies)
   benchmark = pay.benchmark(hourly, full_rate)
-
-  var rows = List<Row>()
-  for at, band in quote.bands {
-    rows.push(Row { name: band.name, pays: band.pays_percent, tally: tallies[at] })
-  }
-
-  rows.push(Row { name: "Whole job", pays: none, tally: tally.combine(tallies) })
+  rows = job_rows(quote, work, tallies)
 
   rate = "{quote.word_rate.text().without_trailing_zeros()} {replace_control_chars(quote.currency)}"
   sections: List<Text> = [
@@ -209,6 +287,8 @@ pub fn render(quote: Quote, work: Work, hourly: HourlyRate?) -> Text {
       + time_table(rows, full_rate),
     "Pay (the full rate is {rate} a word)\n" + pay_table(rows, benchmark),
     match benchmark {
+      _ if work.unfinished.size == quote.sentences.size =>
+        "No sentence is finished, so there's no verdict.\n"
       some(against) => conclusion(quote, tallies, against, is_own_rate: hourly is not none)
       none => "No full-rate words were timed, so there's no verdict. Give a rate with --hourly.\n"
     },

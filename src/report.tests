@@ -38,14 +38,14 @@ test "a band with no words has no verdict, unless it took time" {
 
 test "unfinished sentences and actions with no visit are pointed out" {
   found = report_on("0 visit 1, 5 edit 2, 9 confirm 1")
-  expect found.contains("Note: 1 sentence still unconfirmed.")
+  expect found.contains("Note: 1 sentence still unconfirmed, and left out of the bands.")
   expect found.contains("Note: 1 edit or confirmation came with no visit")
 }
 
 test "the notes count every sentence, action and shared second" {
   found =
     report_on("0 edit 1, 0 confirm 2, 0 copy 1 2, 0 edit 2, 0 merge 1 2 m, 0 visit m, 30 leave")
-  expect found.contains("Note: 2 sentences still unconfirmed.")
+  expect found.contains("Note: 2 sentences still unconfirmed, and left out of the bands.")
   expect found.contains("Note: 0:30 in merged sentences")
   expect found.contains("Note: 3 edits or confirmations came with no visit")
 }

@@ -1,5 +1,6 @@
 // Adds up the words, time and fee in each price band.
-import ./quote { Amount, Quote, Words }
+import ./ledger { Work }
+import ./quote { Amount, Quote, Words, quoted_words }
 import ./stopwatch { Seconds }
 import ./visits { Charge }
 
@@ -23,45 +24,117 @@ pub spec fn seconds_in(tally: Tally) -> Int {
   tally.times.drafting + tally.times.review + tally.times.repair
 }
 
-spec fn is_quoted_in(quote: Quote, sentence: Int, band: Int) -> Bool {
-  quote.sentences.get(sentence) is some(quoted) and quoted.band == band
-}
+// Which sentences to add up. Each is finished or unfinished as a whole.
+pub type Progress = finished | unfinished
 
-// A band's words, fee and time are those of the sentences that were quoted in it, and of no other.
-pub spec fn band_words(quote: Quote, band: Int) -> Int {
-  quote.sentences.sum(each => if each.band == band { each.words } else { 0 })
-}
-
-// In an Amount's units.
-pub spec fn band_fee(quote: Quote, band: Int) -> Int {
-  band_words(quote, band) * quote.word_rate.units
-    * (quote.bands.get(band)?.pays_percent.units else 0)
-}
-
-pub spec fn band_seconds(quote: Quote, charges: [Charge], band: Int) -> Int {
-  charges.sum(each => if is_quoted_in(quote, each.sentence, band) { each.seconds } else { 0 })
-}
-
-pub spec fn are_band_tallies(tallies: [Tally], quote: Quote, charges: [Charge]) -> Bool {
-  tallies.size == quote.bands.size and every band, tally in tallies {
-    tally.words == band_words(quote, band)
-      and tally.fee.units == band_fee(quote, band)
-      and seconds_in(tally) == band_seconds(quote, charges, band)
+pub spec fn has_progress(work: Work, sentence: Int, progress: Progress) -> Bool {
+  match progress {
+    :finished => not work.unfinished.has(sentence)
+    :unfinished => work.unfinished.has(sentence)
   }
 }
 
-// Returns a tally for each of the quote's bands, in order.
-pub fn by_band(quote: Quote, charges: [Charge]) -> List<Tally> {
-  claim are_band_tallies(result, quote, charges)
+// A band's words, fee and time are those of the sentences that were quoted in it and have this
+// progress, and of no other.
+spec fn counts_in(quote: Quote, work: Work, progress: Progress, band: Int, sentence: Int) -> Bool {
+  quote.sentences.get(sentence) is some(quoted)
+    and quoted.band == band
+    and has_progress(work, sentence, progress)
+}
 
-  // No word and no second is left out.
-  claim result.sum(tally => tally.words) == quote.sentences.sum(each => each.words)
-  claim result.sum(tally => seconds_in(tally)) == charges.sum(each => each.seconds)
+pub spec fn band_words(quote: Quote, work: Work, progress: Progress, band: Int) -> Int {
+  range_list(0, quote.sentences.size).sum(at => {
+    if counts_in(quote, work, progress, band, at) { quoted_words(quote, at) } else { 0 }
+  })
+}
+
+// In an Amount's units.
+pub spec fn band_fee(quote: Quote, work: Work, progress: Progress, band: Int) -> Int {
+  band_words(quote, work, progress, band) * quote.word_rate.units
+    * (quote.bands.get(band)?.pays_percent.units else 0)
+}
+
+pub spec fn band_seconds(quote: Quote, work: Work, progress: Progress, band: Int) -> Int {
+  work.charges.sum(each => {
+    if counts_in(quote, work, progress, band, each.sentence) { each.seconds } else { 0 }
+  })
+}
+
+pub spec fn are_band_tallies(
+  tallies: [Tally],
+  quote: Quote,
+  work: Work,
+  progress: Progress,
+) -> Bool {
+  tallies.size == quote.bands.size and every band, tally in tallies {
+    tally.words == band_words(quote, work, progress, band)
+      and tally.fee.units == band_fee(quote, work, progress, band)
+      and seconds_in(tally) == band_seconds(quote, work, progress, band)
+  }
+}
+
+// The words and the time of all the sentences that have this progress, whatever their bands.
+pub spec fn all_words(quote: Quote, work: Work, progress: Progress) -> Int {
+  range_list(0, quote.sentences.size).sum(at => {
+    if has_progress(work, at, progress) { quoted_words(quote, at) } else { 0 }
+  })
+}
+
+pub spec fn all_seconds(work: Work, progress: Progress) -> Int {
+  work.charges.sum(each => if has_progress(work, each.sentence, progress) {
+    each.seconds
+  } else {
+    0
+  })
+}
+
+// Each word and each second belongs to a sentence that's either finished or not.
+pub proof fn progress_divides_job(quote: Quote, work: Work) {
+  claim all_words(quote, work, :finished) + all_words(quote, work, :unfinished)
+    == quote.sentences.sum(each => each.words)
+  claim all_seconds(work, :finished) + all_seconds(work, :unfinished)
+    == work.charges.sum(each => each.seconds)
+  claim if work.unfinished.is_empty() {
+    all_words(quote, work, :unfinished) == 0 and all_seconds(work, :unfinished) == 0
+  }
+}
+
+fn progress_of(work: Work, sentence: Size) -> Progress {
+  if work.unfinished.has(sentence) { :unfinished } else { :finished }
+}
+
+// Returns a tally for each of the quote's bands, in order, of the sentences that have this
+// progress.
+pub fn by_band(quote: Quote, work: Work, progress: Progress) -> List<Tally> {
+  claim are_band_tallies(result, quote, work, progress)
+
+  // None of their words or seconds is left out.
+  claim result.sum(tally => tally.words) == all_words(quote, work, progress)
+  claim result.sum(tally => seconds_in(tally)) == all_seconds(work, progress)
 
   var tallies = List.filled(quote.bands.size, Tally {})
-  for sentence in quote.sentences { tallies[sentence.band].words += sentence.words }
-  for charge in charges {
-    tallies[quote.sentences[charge.sentence].band].times.add(charge)
+  for at, sentence in quote.sentences {
+    invariant every band, tally in tallies {
+      seconds_in(tally) == 0
+        and tally.words == range_list(0, at).sum(each => {
+          if counts_in(quote, work, progress, band, each) { quoted_words(quote, each) } else { 0 }
+        })
+    }
+
+    if progress_of(work, at) == progress { tallies[sentence.band].words += sentence.words }
+  }
+
+  for at, charge in work.charges {
+    invariant every band, tally in tallies {
+      tally.words == band_words(quote, work, progress, band)
+        and seconds_in(tally) == work.charges[..at].sum(each => {
+          if counts_in(quote, work, progress, band, each.sentence) { each.seconds } else { 0 }
+        })
+    }
+
+    if progress_of(work, charge.sentence) == progress {
+      tallies[quote.sentences[charge.sentence].band].times.add(charge)
+    }
   }
 
   for band, edit tally in tallies {

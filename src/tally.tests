@@ -3,7 +3,10 @@ import ./quote
 
 fn job() -> Quote { quote_of([(10, "new"), (30, "fuzzy"), (10, "fuzzy")]) }
 
-fn tallies(log: Str) -> List<Tally> { by_band(job(), work_of(job(), log).charges) }
+// Replays a log, and takes every sentence to be finished.
+fn tallies(log: Str, priced: Quote = job()) -> List<Tally> {
+  by_band(priced, Work { ..work_of(priced, log), unfinished: Set() }, :finished)
+}
 
 test "a merge across bands leaves each sentence in its own" {
   found = tallies("0 merge 1 2 m, 0 visit m, 80 confirm m, 80 copy m 3, 80 visit 3, 85 edit 3")
@@ -26,6 +29,6 @@ test "every band that pays 100% is pooled as the full rate, and no other" {
   )
   pooled = quote.parse(bands)
   log = "0 visit 1, 50 visit 2, 59 visit 3, 149 confirm 3, 149 visit 3, 160 visit 4, 163 leave"
-  expect full_rate(pooled, by_band(pooled, work_of(pooled, log).charges))
+  expect full_rate(pooled, tallies(log, pooled))
     == Tally { words: 40, times: Times { drafting: 140, review: 11 }, fee: 4 }
 }
