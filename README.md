@@ -101,13 +101,14 @@ At first each sentence is a segment, with the same id.
   and `Unfinished` has those of all the other sentences. Together they have each word and each second
   once, and add up to `Whole job`.
 - **Verdicts.** The benchmark is your `--hourly`, or else the pooled fee and time of the finished
-  sentences in exactly the bands that pay 100%. A band's cell in the pay table says UNDERPAID exactly when it earned less per hour
-  than that, and so does the cell for the bands' total. A row that holds an unfinished sentence has no
-  verdict. The findings below the table are for just those bands, and
-  each needed percentage is the least whole one that would have paid. Given a fee and a time, the
-  shortfall is the fewest cents that make up the difference, and given two totals, the effort is
-  their ratio of time per word, rounded up. Laying out the tables, wording the findings, filling
-  the other cells and printing it all are only tested.
+  sentences in exactly the bands that pay 100%. A band's cell in the pay table says UNDERPAID exactly
+  when it earned less per hour than that, and so does the cell for the bands' total. The findings below
+  the table are for just those bands, and each needed percentage is the least whole one that would
+  have paid. A row that holds an unfinished sentence has no verdict, and with nothing finished you're
+  never told that no band is underpaid. Given a fee and a time, the shortfall is the fewest cents that
+  make up the difference, and given two totals, the effort is their ratio of time per word, rounded
+  up. Laying out the tables, wording the findings, filling the other cells and printing it all are
+  only tested.
 - **Unfinished sentences.** They're exactly those with a part whose status is unconfirmed or under
   repair. How events change a status is only tested.
 - **Refusals.** Once its JSON has been read, a quote is refused exactly when it repeats an id or a
@@ -123,7 +124,8 @@ At first each sentence is a segment, with the same id.
   and merges that keep either id. No claim is about the history's text.
 - In those sessions, logging a visit straight after a split or merge, to the segment that you go on to
   work in, changes no figure unless it interrupts a long pause.
-- Both tables and the findings are compared with a second model, on generated jobs.
+- Both tables and the findings are compared with a second model, on generated jobs. Taking a job's
+  unfinished sentences out of its quote changes no band's row, and no finding.
 - The notes under the report, the options, the messages and the exit codes have example tests.
 - Both commands are run on a job of 750,000 events.
 

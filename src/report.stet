@@ -58,6 +58,7 @@ fn verdict_cells(tally: Tally, benchmark: Benchmark?) -> List<Text> {
 
   // She's never told that a fee covered her time when there was nothing to judge it by.
   claim if succeeds and benchmark is none { result[1] == blank }
+  claim if succeeds and tally.words == 0 and seconds_in(tally) == 0 { result[1] == blank }
 
   against = benchmark else return [blank, blank]
   if tally.words == 0 and tally.times.total() == 0 { return [blank, blank] }
@@ -213,7 +214,11 @@ spec fn are_job_rows(rows: [Row], quote: Quote, work: Work) -> Bool {
         and seconds_in(rows[band].tally) == band_seconds(quote, work, :finished, band)
     }
     and is_total(rows[bands].tally, quote, work, :finished)
-    and (work.unfinished.is_empty() or is_total(rows[bands + 1].tally, quote, work, :unfinished))
+    and rows[rows.size - 1].name == "Whole job"
+    and (work.unfinished.is_empty()
+      or (rows[bands].name == "Finished"
+        and rows[bands + 1].name == "Unfinished"
+        and is_total(rows[bands + 1].tally, quote, work, :unfinished)))
 }
 
 // Says whether the bands' rows and any for unfinished sentences add up to all the quoted words and
@@ -262,12 +267,34 @@ fn job_rows(quote: Quote, work: Work, tallies: [Tally]) -> List<Row> {
   ]
 }
 
+fn is_any_finished(quote: Quote, work: Work) -> Bool {
+  for sentence in 0..quote.sentences.size {
+    if not work.unfinished.has(sentence) { return true }
+  }
+
+  false
+}
+
 pub fn render(quote: Quote, work: Work, hourly: HourlyRate?) -> Text {
   // The verdicts and the findings are about this job's own figures, and use the same benchmark.
   claim before pay_table(judged, against) {
     are_job_rows(judged, quote, work)
       and has_everything_once(judged, quote, work)
       and is_job_benchmark(against, quote, work, hourly)
+  }
+
+  // The time table has the same rows, and measures effort against finished full-rate sentences.
+  claim before time_table(shown, pace) {
+    are_job_rows(shown, quote, work)
+      and has_everything_once(shown, quote, work)
+      and pace.words == at_full_rate(quote, band => band_words(quote, work, :finished, band))
+      and seconds_in(pace)
+        == at_full_rate(quote, band => band_seconds(quote, work, :finished, band))
+  }
+
+  // She's never told that no band is underpaid when there was nothing to judge.
+  claim before conclusion(_, _, _, _) {
+    any sentence in 0..quote.sentences.size { not work.unfinished.has(sentence) }
   }
 
   claim before findings(priced, judged, against) {
@@ -287,8 +314,7 @@ pub fn render(quote: Quote, work: Work, hourly: HourlyRate?) -> Text {
       + time_table(rows, full_rate),
     "Pay (the full rate is {rate} a word)\n" + pay_table(rows, benchmark),
     match benchmark {
-      _ if work.unfinished.size == quote.sentences.size =>
-        "No sentence is finished, so there's no verdict.\n"
+      _ if not is_any_finished(quote, work) => "No sentence is finished, so there's no verdict.\n"
       some(against) => conclusion(quote, tallies, against, is_own_rate: hourly is not none)
       none => "No full-rate words were timed, so there's no verdict. Give a rate with --hourly.\n"
     },
