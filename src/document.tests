@@ -1,4 +1,4 @@
-import ./fixtures { quote_of }
+import ./fixtures { quote_of, work_of }
 
 fn sample() -> Document {
   Document.new(quote_of([(10, "new"), (0, "new"), (6, "fuzzy")]))
@@ -28,7 +28,7 @@ test "each piece keeps its status through a merge" {
   expect document.segment("3").pieces.map(piece => piece.status) == [:unconfirmed, :copied]
 }
 
-test "a split has to leave words on both sides" {
+test "a split has to leave something on both sides" {
   var document = sample()
   after_word = each(-1, 0, 10)
   expect document.split(Split {
@@ -38,6 +38,20 @@ test "a split has to leave words on both sides" {
     right: "b",
   }) fails InvalidEvent {
     reason: "segment \"1\" has 10 words, so it can't be split after word {after_word}",
+  }
+}
+
+test "a sentence with no words allows a split only at its own end, and never one of itself" {
+  (log, words, after_word) = each(
+    ("0 merge 1 2 m", 20, 20),
+    ("0 merge 2 3 m", 20, 0),
+    ("0 merge 2 3 m", 20, 21),
+    ("0 merge 1 2 m", 20, -1),
+    ("0 merge 1 2 1, 0 split 1 0 m 2", 0, 0),
+  )
+  job = quote_of([(0, "new"), (20, "fuzzy"), (0, "new")])
+  expect work_of(job, "{log}, 5 split m {after_word} a b") fails InvalidEvent {
+    reason: "segment \"m\" has {words} words, so it can't be split after word {after_word}",
   }
 }
 

@@ -1,9 +1,12 @@
 import ./fixtures { event_of, quote_file, quote_of, work_of }
 import ./quote
 
-// Returns the lines of the first sentence's history, after its title and without their dates.
-fn story(log: Str) -> List<Text> {
-  job = quote_of([(10, "new"), (10, "fuzzy")])
+// Returns the lines of a sentence's history, after its title and without their dates.
+fn story(
+  log: Str,
+  job: Quote = quote_of([(10, "new"), (10, "fuzzy")]),
+  sentence: Size = 0,
+) -> List<Text> {
   var ledger = Ledger.new(job, 300), history = History.new(job)
   for shorthand in log.split(',') {
     event = event_of(shorthand)
@@ -11,7 +14,7 @@ fn story(log: Str) -> List<Text> {
     history.record(ledger, event)
   }
 
-  lines = history.render(job, ledger.finish(), [0]).lines()
+  lines = history.render(job, ledger.finish(), [sentence]).lines()
   lines[1..].map(line => line.replace("1970-01-01 ", "").words().list().join(" "))
 }
 
@@ -23,6 +26,19 @@ test "a sentence that's in two pieces has one entry for each event" {
     "00:00:02 UTC [1] merged from a and b",
     "00:00:03 UTC [1] visited: 0:06 drafting, 0:04 review",
     "00:00:13 UTC [1] edited",
+  ]
+}
+
+test "a split after word 0 takes off only the first sentence with no words" {
+  job = quote_of([(0, "new"), (0, "new"), (20, "fuzzy")])
+  log = "0 merge 2 3 m, 1 merge 1 m n, 2 split n 0 a b, 10 visit b, 52 confirm b"
+  expect story(log, job, sentence: 1) == [
+    "Drafting 0:02, review 0:00, repair 0:00",
+    "00:00:00 UTC [m] merged from 2 and 3",
+    "00:00:01 UTC [n] merged from 1 and m",
+    "00:00:02 UTC [n] split after word 0 into a and b",
+    "00:00:10 UTC [b] visited: 0:02 drafting (the share of its 0 words)",
+    "00:00:52 UTC [b] confirmed",
   ]
 }
 

@@ -22,6 +22,29 @@ test "work in a merged segment counts for its bands, however late her first edit
   expect found.contains("Note: 1:40 in merged sentences")
 }
 
+test "a merge with a sentence that has no words can be undone" {
+  job = quote_of([(10, "new"), (0, "new"), (20, "fuzzy")])
+  log = "0 visit 1, 0 merge 1 2 m, 0 split m 10 1 2, 100 confirm 1, 100 visit 2, 100 confirm 2, "
+    + "100 visit 3, 250 confirm 3"
+  expect render(job, work_of(job, log), none) == """
+    Time (effort is time per word, where full-rate sentences are 100%)
+    Band       Words  Drafting  Review  Repair  Total  Per word  Effort
+    new           10      1:40    0:00    0:00   1:40     10.0s    100%
+    fuzzy         20      2:30    0:00    0:00   2:30      7.5s     75%
+    Whole job     30      4:10    0:00    0:00   4:10      8.3s     84%
+
+    Pay (the full rate is 0.1 EUR a word)
+    Band       Pays   Fee  Per hour  Short by  Verdict
+    new        100%  1.00     36.00         -  covered
+    fuzzy       50%  1.00     24.00      0.50  UNDERPAID
+    Whole job     -  2.00     28.80      0.50  UNDERPAID
+
+    Against 36.00 an hour, which is what the full-rate sentences earned:
+      fuzzy pays 50% of the word rate, and needed 75%.
+
+    """
+}
+
 test "with no full-rate time, a verdict needs her own rate" {
   log = "0 visit 2, 100 confirm 2"
   expect report_on(log).contains("\nfuzzy 50% 0.50 18.00 - -\n")
