@@ -25,6 +25,8 @@ pub fn Segment.has_same_span(self, other: Segment) -> Bool {
 }
 
 pub type Document { pub readonly segments: Map<Text, Segment> }
+  claim every _, segment in @segments { segment.pieces.size > 0 }
+
   // Nothing gains or loses a word of any sentence, or moves one to another sentence.
   claim every method {
     every sentence: Int {
@@ -151,9 +153,11 @@ fn cut(pieces: [Piece], after_word: Words) -> (List<Piece>, List<Piece>) {
 
 spec fn word_count(pieces: [Piece]) -> Int { pieces.sum(piece => piece.words) }
 
+spec fn can_cut(pieces: [Piece], after_word: Int) -> Bool { 0 < after_word < word_count(pieces) }
+
 pub spec fn can_split(document: Document, split: Split) -> Bool {
   document.segments.get(split.segment) is some(whole)
-    and 0 < split.after_word < word_count(whole.pieces)
+    and can_cut(whole.pieces, split.after_word)
     and split.left != split.right
     and (split.left == split.segment or not document.segments.has(split.left))
     and (split.right == split.segment or not document.segments.has(split.right))
@@ -198,6 +202,13 @@ pub spec fn can_merge(document: Document, merge: Merge) -> Bool {
 // The new segment may keep either of the old ids. Each piece keeps its own status.
 pub fn Document.merge(edit self, merge: Merge) {
   claim succeeds == can_merge(old self, merge)
+
+  // Whatever she merges, she can split again after the words that were on the left.
+  claim if succeeds {
+    (old @segments).get(merge.left) is some(first)
+      and @segments.get(merge.into) is some(whole)
+      and can_cut(whole.pieces, word_count(first.pieces))
+  }
 
   left = @segment(merge.left)
   right = @segment(merge.right)

@@ -222,13 +222,15 @@ fn Model.take_step(edit self, step: Step, fresh: Str) -> Text? {
       "copy {from} {id}"
     }
     :split => {
-      real = positions.filter(at => not @words[at].is_blank)
-      before = real.filter(at => at < picked)
-      if before.is_empty() or before.size == real.size { return none }
+      // She may split before anything but the segment's start. The log gives only a number of
+      // words.
+      if picked == positions[0] { return none }
+      before = positions.filter(at => at < picked and not @words[at].is_blank)
+      last_on_left = before.last() else positions[0]
       left = if step.keeper == :left { copy id } else { "{fresh}a" }
       right = if step.keeper == :right { copy id } else { "{fresh}b" }
       @rename(positions, right)
-      @rename(positions.filter(at => at <= before[before.size - 1]), left)
+      @rename(positions.filter(at => at <= last_on_left), left)
       @tell(positions, id, "split after word {before.size} into {left} and {right}")
       "split {id} {before.size} {left} {right}"
     }
