@@ -1,9 +1,7 @@
 # Notes
 
 ## Open questions
-- **Can a split leave a side with no words?** Not today. So if she merges a sentence that has none,
-  such as "***", with its neighbor and then undoes that, the whole log is refused. Allowing it needs a
-  way for the log to say which side such a sentence goes to.
+None.
 
 ## Rules that must always hold
 1. Splitting or merging never changes how many source words I translated.
@@ -44,8 +42,7 @@
 - A sentence may have no words. It then counts as one word when a merged segment's time is shared.
 - A shared visit's running total is rounded to the nearest second (to even at a tie) after each
   sentence or part of one, so each gets within a second of its exact share.
-- A split has to leave a word on each side, and a sentence with no words just at the cut goes to the
-  right. A split or a merge may reuse an id that it replaces.
+- A split or a merge may reuse an id that it replaces.
 - All the bands that pay 100% are pooled as the full rate, and each is still judged like any other.
 - Fees are exact until they're printed to the nearest cent, so rows may not add up to the whole job's.
   Shortfalls, effort and needed percentages are rounded up.

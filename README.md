@@ -71,6 +71,12 @@ At first each sentence is a segment, with the same id.
 | `split` | `segment`, `after_word`, `left`, `right` | A segment becomes two, with these ids. |
 | `merge` | `left`, `right`, `into` | Two neighbors become one, with the id `into`. |
 
+A sentence may have no words, as "***" hasn't, and `after_word` can't say which side of a split it's
+on. So one that's just at the cut goes **right**, with all that follows it, and that lets you split after
+a segment's last word. The exception is a split after word 0, where the segment has to start with such
+a sentence: that one goes **left**, and the rest goes right. A split that would leave a side holding
+nothing is refused.
+
 ## How time is counted
 - A visit lasts until the next `visit` or `leave`. A pause between your visits, edits and
   confirmations counts for at most `--idle`, which is five minutes unless you set it.
@@ -86,7 +92,8 @@ At first each sentence is a segment, with the same id.
 ## What's proved, and what's tested
 ### Proved, and where each proof stops
 - **Words.** The editor starts with exactly the quote's words for each sentence, and has as many after
-  every event. Where a split falls, and the order of a segment's words, are only tested.
+  every event. Where a split falls, where a sentence with no words goes, and the order of a segment's
+  words are only tested.
 - **Time worked.** A pause counts in full up to the idle limit, and both commands use the `--idle`
   that you gave. Splits, merges, copies and suggestions add no time, move none that has been charged,
   and don't affect how other events are timed. The time charged to sentences adds up to the time
@@ -113,10 +120,11 @@ At first each sentence is a segment, with the same id.
   repair. How events change a status is only tested.
 - **Refusals.** Once its JSON has been read, a quote is refused exactly when it repeats an id or a
   band, names a band that it doesn't list, or has too large a price. An event is refused exactly when
-  it's out of order, names a segment that isn't there, copies one to itself, splits off no words,
-  merges segments that aren't neighbors, or takes an id that's in use. After a refusal, no figures are
-  printed. Reading the JSON, and that no line of the log is skipped, are only tested. So are the places
-  in the text that say which segments are neighbors.
+  it's out of order, names a segment that isn't there, copies one to itself, would leave a side of a
+  split holding nothing, merges segments that aren't neighbors, or takes an id that's in use. So
+  whatever you merge, you can split it again after the words that were on the left. After a refusal, no
+  figures are printed. Reading the JSON, and that no line of the log is skipped, are only tested. So
+  are the places in the text that say which segments are neighbors.
 
 ### Tested
 - Times, stages, segments and each sentence's history are compared with a word-by-word model, on

@@ -128,15 +128,27 @@ pub fn Document.unfinished_sentences(self) -> Set<Size> {
   unfinished
 }
 
-// Returns the pieces up to the given word, and those after it.
-fn cut(pieces: [Piece], after_word: Words) -> (List<Piece>, List<Piece>) {
+// Returns the pieces up to the given word, and those after it. A sentence with no words just at the
+// cut goes to the right, unless it's the first piece.
+fn cut(pieces: [Piece], after_word: Int) -> (List<Piece>, List<Piece>) {
   claim every sentence: Int {
     words_of(result.0, sentence) + words_of(result.1, sentence) == words_of(pieces, sentence)
   }
 
-  var left = List<Piece>(), right = List<Piece>(), wanted: Words = after_word
-  for piece in pieces {
-    if wanted == 0 {
+  claim (result.0.size > 0 and result.1.size > 0) == can_cut(pieces, after_word)
+
+  var left = List<Piece>(), right = List<Piece>(), wanted = after_word
+  for at, piece in pieces {
+    spec seen = word_count(pieces[..at])
+
+    invariant wanted == if after_word < 0 { after_word } else { max(after_word - seen, 0) }
+    invariant (left.size > 0)
+      == (at > 0 and (after_word > 0 or (after_word == 0 and pieces[0].words == 0)))
+    invariant (right.size > 0)
+      == (at > 0
+        and (after_word < seen or (after_word == seen and at > 1 and pieces[at - 1].words == 0)))
+
+    if wanted < 0 or (wanted == 0 and (at > 0 or piece.words > 0)) {
       right.push(piece)
     } else if piece.words <= wanted {
       left.push(piece)
@@ -153,7 +165,16 @@ fn cut(pieces: [Piece], after_word: Words) -> (List<Piece>, List<Piece>) {
 
 spec fn word_count(pieces: [Piece]) -> Int { pieces.sum(piece => piece.words) }
 
-spec fn can_cut(pieces: [Piece], after_word: Int) -> Bool { 0 < after_word < word_count(pieces) }
+// A cut falls between two words, or else it takes a sentence with no words off either end.
+spec fn can_cut(pieces: [Piece], after_word: Int) -> Bool {
+  words = word_count(pieces)
+  0 < after_word < words
+    or (pieces.size > 1 and after_word == 0 and pieces[0].words == 0)
+    or (pieces.size > 1
+      and after_word == words
+      and words > 0
+      and pieces[pieces.size - 1].words == 0)
+}
 
 pub spec fn can_split(document: Document, split: Split) -> Bool {
   document.segments.get(split.segment) is some(whole)
@@ -168,8 +189,9 @@ pub fn Document.split(edit self, split: Split) {
   claim succeeds == can_split(old self, split)
 
   whole = @segment(split.segment)
-  words = whole.pieces.sum(piece => piece.words)
-  if not 0 < split.after_word < words {
+  (left, right) = cut(whole.pieces, split.after_word)
+  if left.is_empty() or right.is_empty() {
+    words = whole.pieces.sum(piece => piece.words)
     fail InvalidEvent {
       reason: "segment \"{split.segment}\" has {words.with_noun("word")}, "
         + "so it can't be split after word {split.after_word}",
@@ -180,7 +202,6 @@ pub fn Document.split(edit self, split: Split) {
   if split.right != split.segment and @segments.has(split.right) { fail taken(split.right) }
   if split.left == split.right { fail taken(split.right) }
 
-  (left, right) = cut(whole.pieces, split.after_word)
   middle = whole.start + left.sum(piece => piece.weight())
   first = Segment { start: whole.start, end: middle, pieces: left }
   second = Segment { start: middle, end: whole.end, pieces: right }
