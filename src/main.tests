@@ -1,5 +1,6 @@
 // These tests run the real main on a simulated machine.
 import server/scenarios { CommandResult, run_command, write_file }
+import ./fixtures { quote_file }
 
 const sample_quote: [u8] = embed "../sample/quote.json"
 const sample_log: [u8] = embed "../sample/log.jsonl"
@@ -9,6 +10,13 @@ const sample_history: [u8] = embed "../sample/history.txt"
 const long_pause = `
   {"at": "2027-01-04T09:00:00Z", "event": "visit", "segment": "1"}
   {"at": "2027-01-04T09:10:00Z", "event": "confirm", "segment": "1"}
+  `
+
+const many_places = `
+  {"at":"2027-01-04T09:00:00Z","event":"visit","segment":"2"}
+  {"at":"2027-01-04T09:00:00Z","event":"suggestion","segment":"2","similarity":87.333}
+  {"at":"2027-01-04T09:00:05Z","event":"suggestion","segment":"2","similarity":66.66666666666667}
+  {"at":"2027-01-04T09:00:40Z","event":"confirm","segment":"2"}
   `
 
 fn with_sample(scene: fn()) {
@@ -67,6 +75,24 @@ test "the history counts a pause as the report does" with scenarios {
       .list()
       .join(" ")
       .contains(" new 14 {time} ")
+  })
+}
+
+test "a similarity with more than two places is shown to the nearest hundredth" with scenarios {
+  with_sample(() => {
+    write_file("quote", quote_file([("new", 100), ("fuzzy", 50)], [(10, "new"), (20, "fuzzy")]))
+    write_file("log", many_places)
+    expect run_command("history quote log --sentence 2") == CommandResult {
+      stdout: """
+        Sentence 2: 20 words, quoted as fuzzy, which pays 50%
+          Drafting 0:40, review 0:00, repair 0:00
+          2027-01-04 09:00:00 UTC  [2]  visited: 0:40 drafting
+          2027-01-04 09:00:00 UTC  [2]  87.33% match suggested
+          2027-01-04 09:00:05 UTC  [2]  66.67% match suggested
+          2027-01-04 09:00:40 UTC  [2]  confirmed
+
+        """,
+    }
   })
 }
 
