@@ -49,5 +49,7 @@ None.
 - The shortfall of `Whole job`, or of `Finished`, lets generous bands offset the underpaid ones.
 - A word rate has at most four decimal places, and a percentage two. A job whose full price is over
   about 92 billion is refused, as is a shortfall too large to hold.
+- A similarity may be over 100, null or in quotes. It's rounded up at a tie, and refused if it's below
+  0 by however little, or over about 92 quadrillion.
 - The quote may have no unknown fields. The log's are skipped, as are its blank lines, but an unknown
   event is refused.

@@ -66,7 +66,7 @@ At first each sentence is a segment, with the same id.
 | `visit` | `segment` | You move to a segment. |
 | `leave` | | You stop working. |
 | `edit`, `confirm` | `segment` | You change its translation, or confirm it. |
-| `suggestion` | `segment`, and perhaps `similarity` | The editor offers a match. |
+| `suggestion` | `segment`, and perhaps `similarity` | The editor offers a match. The history shows its similarity to the nearest hundredth. |
 | `copy` | `from`, `to` | The editor copies a translation into another segment. |
 | `split` | `segment`, `after_word`, `left`, `right` | A segment becomes two, with these ids. |
 | `merge` | `left`, `right`, `into` | Two neighbors become one, with the id `into`. |
@@ -134,6 +134,7 @@ nothing is refused.
   work in, changes no figure unless it interrupts a long pause.
 - Both tables and the findings are compared with a second model, on generated jobs. Taking a job's
   unfinished sentences out of its quote changes no band's row, and no finding.
+- Similarities with any number of decimal places are generated, and read back from the history.
 - The notes under the report, the options, the messages and the exit codes have example tests.
 - Both commands are run on a job of 750,000 events.
 

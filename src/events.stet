@@ -1,12 +1,10 @@
 // The editor's log, which has one JSON object on each line.
 import format
 import json { Json }
-import ./quote { Percent }
+import ./similarity { Similarity }
 
 // A segment is a row in the editor. At first there's one for each sentence, with the same id.
 pub data InSegment { segment: Text }
-
-pub type Similarity = Percent where it >= 0, "can't be negative"
 
 pub data Suggestion { segment: Text, similarity: Similarity? }
 pub data AutoCopy { from: Text, to: Text }

@@ -7,7 +7,7 @@ test "each kind of event is read" {
   expect action(`"event":"edit","segment":"1","text":"Bonjour"`) == :edit_text(one)
   expect action(`"event":"confirm","segment":"1"`) == :confirm(one)
   expect action(`"event":"suggestion","segment":"1","similarity":87`)
-    == :suggestion(Suggestion { segment: "1", similarity: 87 })
+    == :suggestion(Suggestion { segment: "1", similarity: Similarity { percent: 87 } })
   expect action(`"event":"copy","from":"1","to":"7"`) == :auto_copy(AutoCopy { from: "1", to: "7" })
   expect action(`"event":"split","segment":"1","after_word":3,"left":"a","right":"b"`)
     == :split(Split { segment: "1", after_word: 3, left: "a", right: "b" })

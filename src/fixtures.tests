@@ -2,6 +2,7 @@
 import ./events { Action, AutoCopy, Event, InSegment, Merge, Split, Suggestion }
 import ./ledger { Ledger, Work }
 import ./quote { Percent, Quote }
+import ./similarity { Similarity }
 
 // Returns a quote file at 0.10 a word. The bands have these names and percentages. The sentences
 // have these words and bands, and their ids count from "1".
@@ -28,7 +29,8 @@ pub fn event_of(shorthand: Str) -> Event {
     ["leave"] => :leave
     ["edit", segment] => :edit_text(InSegment { segment })
     ["confirm", segment] => :confirm(InSegment { segment })
-    ["suggest", segment] => :suggestion(Suggestion { segment, similarity: 100 })
+    ["suggest", segment] =>
+      :suggestion(Suggestion { segment, similarity: Similarity { percent: 100 } })
     ["suggest_text", segment] => :suggestion(Suggestion { segment, similarity: none })
     ["copy", from, to] => :auto_copy(AutoCopy { from, to })
     ["split", segment, after, left, right] =>

@@ -40,7 +40,8 @@ pub fn History.record(edit self, ledger: Ledger, event: Event) {
     :edit_text(place) => @add(document, [place.segment], now.about(place.segment, "edited"))
     :confirm(place) => @add(document, [place.segment], now.about(place.segment, "confirmed"))
     :suggestion(offer) => {
-      kind = offer.similarity.map(similarity => "{percent_text(similarity)} match") else "text"
+      kind =
+        offer.similarity.map(similarity => "{percent_text(similarity.percent)} match") else "text"
       @add(document, [offer.segment], now.about(offer.segment, "{kind} suggested"))
     }
     :auto_copy(copied) => {
