@@ -136,7 +136,7 @@ nothing is refused.
   unfinished sentences out of its quote changes no band's row, and no finding.
 - Similarities with any number of decimal places are generated, and read back from the history.
 - The notes under the report, the options, the messages and the exit codes have example tests.
-- Both commands are run on a job of 750,000 events.
+- Both commands are run on a job of 750,000 events, and `report` on the first half of its log too.
 
 ### Checked at run time
 The ranges of the numbers in a file or an option are checked as it's read. The proofs are about runs

@@ -47,6 +47,13 @@ expect_line report.txt 'new 600,000 500:00:00 0:00 0:00 500:00:00 3.0s 100%'
 expect_line report.txt 'fuzzy 600,000 250:00:00 0:00 125:00:00 375:00:00 2.3s 75%'
 expect_line report.txt 'fuzzy 50% 30,000.00 80.00 15,000.00 UNDERPAID'
 
+# Halfway through, the bands have half the words and time, and the same verdicts.
+head -n $((25 * groups / 2)) log.jsonl | "$PROGRAM" report quote.json - > half.txt
+expect_line half.txt 'fuzzy 300,000 125:00:00 0:00 62:30:00 187:30:00 2.3s 75%'
+expect_line half.txt 'fuzzy 50% 15,000.00 80.00 7,500.00 UNDERPAID'
+expect_line half.txt 'Unfinished 600,000 0:00 0:00 0:00 0:00 - -'
+expect_line half.txt 'Whole job - 90,000.00 - - -'
+
 "$PROGRAM" history quote.json log.jsonl > history.txt
 test "$(grep -c '^Sentence ' history.txt)" = $((4 * groups))
 test "$(grep -c 'review 0:00, repair 0:15$' history.txt)" = $groups
