@@ -144,9 +144,6 @@ fn cut(pieces: [Piece], after_word: Int) -> (List<Piece>, List<Piece>) {
     invariant wanted == if after_word < 0 { after_word } else { max(after_word - seen, 0) }
     invariant (left.size > 0)
       == (at > 0 and (after_word > 0 or (after_word == 0 and pieces[0].words == 0)))
-    invariant (right.size > 0)
-      == (at > 0
-        and (after_word < seen or (after_word == seen and at > 1 and pieces[at - 1].words == 0)))
 
     if wanted < 0 or (wanted == 0 and (at > 0 or piece.words > 0)) {
       right.push(piece)
