@@ -3,7 +3,7 @@
 import json { Json }
 import ./quote { Percent }
 
-pub data Similarity { percent: Percent }
+pub data Similarity { percent: Percent } where percent >= 0
 
 type Written = bare(json.Number) | quoted(Text)
 
