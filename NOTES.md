@@ -1,7 +1,12 @@
 # Notes
 
 ## Open questions
-None.
+- **What if only unfinished full-rate sentences took time?** If other sentences are finished, the
+  conclusion is still "No full-rate words were timed, so there's no verdict." The lack of a verdict is
+  right, but "No finished full-rate words" would be the truer reason.
+- **Is one finished sentence enough for a conclusion, even if it has no words and took no time?** It
+  is. So if she has confirmed only a "***", `--hourly` tells her that no band is underpaid, though every
+  row's verdict is `-`.
 
 ## Rules that must always hold
 1. Splitting or merging never changes how many source words I translated.
@@ -23,8 +28,6 @@ None.
   or a confirmation, a sentence that she merged in and only read earns nothing, and one that she split
   off goes on sharing her time, even if a copy then fills it.
 - A quote with no sentences has none that's finished, so it gets no verdict.
-- If some sentences are finished, but none at the full rate that took time, the report says that no
-  full-rate words were timed, even if unfinished ones were.
 - Time is counted in whole seconds, and shown in UTC. A log that ends during a visit counts up to her
   last visit, edit or confirmation.
 - Splits, merges, copies and suggestions don't interrupt a pause. An edit or a confirmation in a
