@@ -1,12 +1,9 @@
 # Notes
 
 ## Open questions
-- **What if only unfinished full-rate sentences took time?** If other sentences are finished, the
-  conclusion is still "No full-rate words were timed, so there's no verdict." The lack of a verdict is
-  right, but "No finished full-rate words" would be the truer reason.
-- **Is one finished sentence enough for a conclusion, even if it has no words and took no time?** It
-  is. So if she has confirmed only a "***", `--hourly` tells her that no band is underpaid, though every
-  row's verdict is `-`.
+- **Should a backup from before she started count as the same job?** Its log is empty and the real one
+  isn't, so by the owner's definition they're two jobs, and `pool` accepts both. The backup's words
+  then show again in `Unfinished` and `All jobs`. No verdict changes.
 
 ## Rules that must always hold
 1. Splitting or merging never changes how many source words I translated.
@@ -19,6 +16,9 @@
 6. A quote or a log that makes no sense is refused, and never turned into figures.
 7. An unfinished sentence's words, time and fee never count toward a verdict or the benchmark.
 8. Every quoted word and every second that I worked is in exactly one band's row or in `Unfinished`.
+   In a pool, that's every job's words and every second that's counted.
+9. In a pool, no second is counted twice, however the logs overlap.
+10. Pooling never adds time to a job. One that's pooled alone has its report's figures and verdicts.
 
 ## Other rules
 - The quote and the log have the program's own formats, so an editor's export has to be converted.
@@ -28,6 +28,10 @@
   or a confirmation, a sentence that she merged in and only read earns nothing, and one that she split
   off goes on sharing her time, even if a copy then fills it.
 - A quote with no sentences has none that's finished, so it gets no verdict.
+- If some sentences are finished, but no finished full-rate words took time, the conclusion without
+  `--hourly` is "No full-rate words were timed", even if unfinished ones did take time.
+- Where no band has a verdict, she's told "No words are finished, so there's no verdict.", and never
+  that no band is underpaid.
 - Time is counted in whole seconds, and shown in UTC. A log that ends during a visit counts up to her
   last visit, edit or confirmation.
 - Splits, merges, copies and suggestions don't interrupt a pause. An edit or a confirmation in a
@@ -56,3 +60,14 @@
   0 by however little, or over about 92 quadrillion.
 - The quote may have no unknown fields. The log's are skipped, as are its blank lines, but an unknown
   event is refused.
+- An edit or a confirmation in another job cuts a pause short even if it comes with no visit, and so
+  earns that job nothing. A pause that its own log never ends still counts for nothing.
+- Two instants are compared to the microsecond, both for a tie between jobs and for the start of two
+  logs. A log starts at its first event, of whatever kind.
+- A split or merge after she has moved to another job gives none of that pause to the new segment.
+- A visit that's cut short is shared out and rounded as usual. So one sentence of a merged segment may
+  get a second more than in its own report, though the job as a whole never does.
+- Currencies and band names are compared exactly, so "EUR" and "eur" differ. A band that a quote lists
+  has a row in a pool even if no sentence is in it.
+- A pool reads its folders in order, and a bad file is reported before any clash between jobs.
+- A pool is refused if its jobs' full prices add up to over about 92 billion.
