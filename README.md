@@ -48,8 +48,9 @@ automatic copy that you haven't edited. While any is unfinished:
   the other sentences. `Whole job` still has everything, but it and `Unfinished` aren't judged.
 - The first note says how many sentences were left out. The other notes cover the whole log.
 
-If no sentence is finished, there's no verdict, even with `--hourly`. The log can't say whether you'll
-come back to an untouched copy, so **repetitions may look better than they are until the job ends.**
+If no sentence is finished, or those that are have no words and took no time, there's no verdict, even
+with `--hourly`. The log can't say whether you'll come back to an untouched copy, so **repetitions may
+look better than they are until the job ends.**
 
 ## The quote
 A JSON file like [sample/quote.json](sample/quote.json), with the `currency`, the full `word_rate`,

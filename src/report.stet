@@ -61,7 +61,7 @@ fn verdict_cells(tally: Tally, benchmark: Benchmark?) -> List<Text> {
   claim if succeeds and tally.words == 0 and seconds_in(tally) == 0 { result[1] == blank }
 
   against = benchmark else return [blank, blank]
-  if tally.words == 0 and tally.times.total() == 0 { return [blank, blank] }
+  if tally.is_empty() { return [blank, blank] }
   shortfall = against.shortfall(tally.fee, tally.times.total())
   if shortfall > 0 { [shortfall.text().with_commas(), "UNDERPAID"] } else { [blank, "covered"] }
 }
@@ -293,8 +293,9 @@ pub fn render(quote: Quote, work: Work, hourly: HourlyRate?) -> Text {
   }
 
   // She's never told that no band is underpaid when there was nothing to judge.
-  claim before conclusion(_, _, _, _) {
+  claim before conclusion(_, judged, _, _) {
     any sentence in 0..quote.sentences.size { not work.unfinished.has(sentence) }
+      and any each in judged { each.words > 0 or seconds_in(each) > 0 }
   }
 
   claim before findings(priced, judged, against) {
@@ -315,6 +316,8 @@ pub fn render(quote: Quote, work: Work, hourly: HourlyRate?) -> Text {
     "Pay (the full rate is {rate} a word)\n" + pay_table(rows, benchmark),
     match benchmark {
       _ if not is_any_finished(quote, work) => "No sentence is finished, so there's no verdict.\n"
+      some(_) if tallies.all(each => each.is_empty()) =>
+        "No words are finished, so there's no verdict.\n"
       some(against) => conclusion(quote, tallies, against, is_own_rate: hourly is not none)
       none => "No full-rate words were timed, so there's no verdict. Give a rate with --hourly.\n"
     },

@@ -112,6 +112,11 @@ fn Job.conclusion(self) -> List<Text> {
   benchmark = @benchmark()
     else return ["No full-rate words were timed, so there's no verdict. Give a rate with --hourly."]
 
+  done = @totals(each => each.is_finished)
+  if done.words == 0 and done.seconds == 0 {
+    return ["No words are finished, so there's no verdict."]
+  }
+
   var found = List<Text>()
   for band, pays in @bands {
     row = @in_band(band)

@@ -20,6 +20,9 @@ pub type Fee = Amount where it >= 0
 
 pub data Tally { words: Words = 0, times: Times = Times {}, fee: Fee = 0 }
 
+// There's nothing to judge in a tally that has neither words nor time.
+pub fn Tally.is_empty(self) -> Bool { @words == 0 and @times.total() == 0 }
+
 pub spec fn seconds_in(tally: Tally) -> Int {
   tally.times.drafting + tally.times.review + tally.times.repair
 }

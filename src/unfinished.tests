@@ -119,3 +119,37 @@ test "a band with no finished sentence has no verdict, and sets no pace" {
 
     """
 }
+
+test "a finished sentence with no words and no time gets no verdict" {
+  job = quote_of([(0, "new"), (20, "fuzzy")])
+  expect report.render(job, work_of(job, "0 visit 1, 0 confirm 1"), 40) == """
+    Time (effort is time per word, where full-rate sentences are 100%)
+    Band        Words  Drafting  Review  Repair  Total  Per word  Effort
+    new             0      0:00    0:00    0:00   0:00         -       -
+    fuzzy           0      0:00    0:00    0:00   0:00         -       -
+    Finished        0      0:00    0:00    0:00   0:00         -       -
+    Unfinished     20      0:00    0:00    0:00   0:00         -       -
+    Whole job      20      0:00    0:00    0:00   0:00         -       -
+
+    Pay (the full rate is 0.1 EUR a word)
+    Band        Pays   Fee  Per hour  Short by  Verdict
+    new         100%  0.00         -         -  -
+    fuzzy        50%  0.00         -         -  -
+    Finished       -  0.00         -         -  -
+    Unfinished     -  1.00         -         -  -
+    Whole job      -  1.00         -         -  -
+
+    No words are finished, so there's no verdict.
+
+    Note: 1 sentence still unconfirmed, and left out of the bands.
+
+    """
+}
+
+test "one that took time is judged, and without her own rate there's no benchmark" {
+  job = quote_of([(0, "new"), (20, "fuzzy")])
+  expect report.render(job, work_of(job, "0 visit 1, 1 confirm 1"), 40)
+    .contains("\n  new took time, and has no words to pay for it.\n")
+  expect report.render(job, work_of(job, "0 visit 1, 0 confirm 1"), none)
+    .contains("\nNo full-rate words were timed, ")
+}
