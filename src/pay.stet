@@ -1,5 +1,5 @@
 // Compares what a band paid with what its time was worth.
-import ./quote { Amount, Percent, Quote }
+import ./quote { Amount, Percent }
 import ./stopwatch { Seconds }
 import ./tally { Tally, seconds_in }
 
@@ -73,31 +73,27 @@ pub fn Benchmark.shortfall(self, fee: Amount, seconds: Seconds) -> Money {
   Money.units(Int.of(cents) else fail TooLarge {})
 }
 
-// Says whether `percent` of the word rate would have paid for the tally's time, and one less
-// wouldn't.
-pub spec fn is_needed(percent: Int, quote: Quote, tally: Tally, benchmark: Benchmark) -> Bool {
-  one_percent = tally.words * quote.word_rate.units * 100
-  not earns_less(percent * one_percent, seconds_in(tally), benchmark)
-    and earns_less((percent - 1) * one_percent, seconds_in(tally), benchmark)
+// Says whether `percent` of the full price would have paid for the tally's time, and one less
+// wouldn't. Both sides are 100 times too large, so that nothing is divided.
+pub spec fn is_needed(percent: Int, tally: Tally, benchmark: Benchmark) -> Bool {
+  not earns_less(percent * tally.full_price.units, 100 * seconds_in(tally), benchmark)
+    and earns_less((percent - 1) * tally.full_price.units, 100 * seconds_in(tally), benchmark)
 }
 
-// Returns the least whole percentage of the word rate that would have paid for the tally's time,
-// or none if it has no words.
-pub fn Benchmark.break_even_percent(self, quote: Quote, tally: Tally) -> i128? {
-  claim (result is none) == (tally.words == 0)
-  claim if result is some(needed) { is_needed(needed, quote, tally, self) }
+// Returns the least whole percentage of the full price that would have paid for the tally's time,
+// or none if it has no words, and so no price.
+pub fn Benchmark.break_even_percent(self, tally: Tally) -> i128? {
+  claim (result is none) == (tally.full_price == 0)
+  claim if result is some(needed) { is_needed(needed, tally, self) }
 
   // She's never told to ask for what an underpaid band already pays, or less.
   claim every paid: Percent {
-    fee_units = tally.words * quote.word_rate.units * paid.units
-    if result is some(needed) and earns_less(fee_units, seconds_in(tally), self) {
-      needed * 100 > paid.units
-    }
+    is_short = earns_less(tally.full_price.units * paid.units, 10_000 * seconds_in(tally), self)
+    if result is some(needed) and is_short { needed * 100 > paid.units }
   }
 
-  if tally.words == 0 { return none }
-  full_price = quote.fee(tally.words, 100)
-  divide_up(i128(@fee.units) * tally.times.total() * 100, i128(full_price.units) * @seconds)
+  if tally.full_price == 0 { return none }
+  divide_up(i128(@fee.units) * tally.times.total() * 100, i128(tally.full_price.units) * @seconds)
 }
 
 // Returns the time per word as a percentage of that at the full rate, or none if there's nothing to

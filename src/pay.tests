@@ -1,4 +1,3 @@
-import ./fixtures { quote_of }
 import ./tally { Times }
 
 // 100 words in 20 minutes at 0.10 a word, which is 30.00 an hour.
@@ -25,14 +24,14 @@ test "a shortfall that can't be held is refused" {
 
 test "effort and the break-even percentage are rounded up" {
   (seconds, percent) = each((600, 50), (601, 51), (1500, 125), (0, 0))
-  fuzzy = Tally { words: 100, times: Times { repair: seconds }, fee: 5 }
+  fuzzy = Tally { words: 100, times: Times { repair: seconds }, fee: 5, full_price: 10 }
   expect effort_percent(fuzzy, new_words) == i128(percent)
-  expect thirty_an_hour.break_even_percent(quote_of([(100, "fuzzy")]), fuzzy) == i128(percent)
+  expect thirty_an_hour.break_even_percent(fuzzy) == i128(percent)
 }
 
 test "there's no ratio without words or time" {
   expect effort_percent(Tally {}, new_words) is none and effort_percent(new_words, Tally {}) is none
-  expect thirty_an_hour.break_even_percent(quote_of([]), Tally {}) is none
+  expect thirty_an_hour.break_even_percent(Tally {}) is none
   expect per_hour(10, 0) is none and per_hour(10, 1200) == 30
 }
 

@@ -111,7 +111,7 @@ fn pay_table(rows: [Row], benchmark: Benchmark?) -> Text {
 data Finding { band: Size, needed: i128? }
 
 // Returns a finding for each band that's underpaid, given all the tallies from `by_band`.
-fn findings(quote: Quote, tallies: [Tally], benchmark: Benchmark) -> List<Finding> {
+fn findings(tallies: [Tally], benchmark: Benchmark) -> List<Finding> {
   claim if succeeds {
     result.map(finding => Int(finding.band))
       == range_list(0, tallies.size).filter(band => is_underpaid(tallies[band], benchmark))
@@ -120,8 +120,8 @@ fn findings(quote: Quote, tallies: [Tally], benchmark: Benchmark) -> List<Findin
   claim if succeeds {
     every finding in result {
       finding.band < tallies.size and match finding.needed {
-        some(needed) => is_needed(needed, quote, tallies[finding.band], benchmark)
-        none => tallies[finding.band].words == 0
+        some(needed) => is_needed(needed, tallies[finding.band], benchmark)
+        none => tallies[finding.band].full_price == 0
       }
     }
   }
@@ -129,7 +129,7 @@ fn findings(quote: Quote, tallies: [Tally], benchmark: Benchmark) -> List<Findin
   var found = List<Finding>()
   for band, tally in tallies {
     if benchmark.shortfall(tally.fee, tally.times.total()) > 0 {
-      found.push(Finding { band, needed: benchmark.break_even_percent(quote, tally) })
+      found.push(Finding { band, needed: benchmark.break_even_percent(tally) })
     }
   }
 
@@ -148,7 +148,7 @@ fn conclusion(quote: Quote, tallies: [Tally], benchmark: Benchmark, is_own_rate:
   source = if is_own_rate { "your own rate" } else { "what the full-rate sentences earned" }
   heading = "Against {hourly.text().with_commas()} an hour, which is {source}"
 
-  lines = findings(quote, tallies, benchmark).map(finding => finding.line(quote)).join("")
+  lines = findings(tallies, benchmark).map(finding => finding.line(quote)).join("")
   if lines.is_empty() { "{heading}, no band is underpaid.\n" } else { "{heading}:\n{lines}" }
 }
 
@@ -298,9 +298,8 @@ pub fn render(quote: Quote, work: Work, hourly: HourlyRate?) -> Text {
       and any each in judged { each.words > 0 or seconds_in(each) > 0 }
   }
 
-  claim before findings(priced, judged, against) {
-    priced == quote
-      and are_band_tallies(judged, quote, work, :finished)
+  claim before findings(judged, against) {
+    are_band_tallies(judged, quote, work, :finished)
       and is_job_benchmark(against, quote, work, hourly)
   }
 

@@ -18,7 +18,8 @@ pub fn Times.add(edit self, charge: Charge) {
 
 pub type Fee = Amount where it >= 0
 
-pub data Tally { words: Words = 0, times: Times = Times {}, fee: Fee = 0 }
+// `full_price` is what the fee would have been with no discount.
+pub data Tally { words: Words = 0, times: Times = Times {}, fee: Fee = 0, full_price: Fee = 0 }
 
 // There's nothing to judge in a tally that has neither words nor time.
 pub fn Tally.is_empty(self) -> Bool { @words == 0 and @times.total() == 0 }
@@ -57,6 +58,10 @@ pub spec fn band_fee(quote: Quote, work: Work, progress: Progress, band: Int) ->
     * (quote.bands.get(band)?.pays_percent.units else 0)
 }
 
+pub spec fn band_price(quote: Quote, work: Work, progress: Progress, band: Int) -> Int {
+  band_words(quote, work, progress, band) * quote.word_rate.units * 10_000
+}
+
 pub spec fn band_seconds(quote: Quote, work: Work, progress: Progress, band: Int) -> Int {
   work.charges.sum(each => {
     if counts_in(quote, work, progress, band, each.sentence) { each.seconds } else { 0 }
@@ -72,6 +77,7 @@ pub spec fn are_band_tallies(
   tallies.size == quote.bands.size and every band, tally in tallies {
     tally.words == band_words(quote, work, progress, band)
       and tally.fee.units == band_fee(quote, work, progress, band)
+      and tally.full_price.units == band_price(quote, work, progress, band)
       and seconds_in(tally) == band_seconds(quote, work, progress, band)
   }
 }
@@ -142,6 +148,7 @@ pub fn by_band(quote: Quote, work: Work, progress: Progress) -> List<Tally> {
 
   for band, edit tally in tallies {
     tally.fee = quote.fee(tally.words, quote.bands[band].pays_percent)
+    tally.full_price = quote.fee(tally.words, 100)
   }
 
   tallies
@@ -150,6 +157,7 @@ pub fn by_band(quote: Quote, work: Work, progress: Progress) -> List<Tally> {
 pub fn combine(tallies: [Tally]) -> Tally {
   claim result.words == tallies.sum(each => each.words)
   claim result.fee.units == tallies.sum(each => each.fee.units)
+  claim result.full_price.units == tallies.sum(each => each.full_price.units)
   claim seconds_in(result) == tallies.sum(each => seconds_in(each))
 
   Tally {
@@ -160,6 +168,7 @@ pub fn combine(tallies: [Tally]) -> Tally {
       repair: tallies.sum(tally => tally.times.repair),
     },
     fee: tallies.sum(tally => tally.fee),
+    full_price: tallies.sum(tally => tally.full_price),
   }
 }
 

@@ -11,10 +11,11 @@ fn tallies(log: Str, priced: Quote = job()) -> List<Tally> {
 test "a merge across bands leaves each sentence in its own" {
   found = tallies("0 merge 1 2 m, 0 visit m, 80 confirm m, 80 copy m 3, 80 visit 3, 85 edit 3")
   expect found == [
-    Tally { words: 10, times: Times { drafting: 20 }, fee: 1 },
-    Tally { words: 40, times: Times { drafting: 60, repair: 5 }, fee: 2 },
+    Tally { words: 10, times: Times { drafting: 20 }, fee: 1, full_price: 1 },
+    Tally { words: 40, times: Times { drafting: 60, repair: 5 }, fee: 2, full_price: 4 },
   ]
-  expect combine(found) == Tally { words: 50, times: Times { drafting: 80, repair: 5 }, fee: 3 }
+  expect combine(found)
+    == Tally { words: 50, times: Times { drafting: 80, repair: 5 }, fee: 3, full_price: 5 }
   expect full_rate(job(), found) == found[0]
 }
 
@@ -30,5 +31,5 @@ test "every band that pays 100% is pooled as the full rate, and no other" {
   pooled = quote.parse(bands)
   log = "0 visit 1, 50 visit 2, 59 visit 3, 149 confirm 3, 149 visit 3, 160 visit 4, 163 leave"
   expect full_rate(pooled, tallies(log, pooled))
-    == Tally { words: 40, times: Times { drafting: 140, review: 11 }, fee: 4 }
+    == Tally { words: 40, times: Times { drafting: 140, review: 11 }, fee: 4, full_price: 4 }
 }
