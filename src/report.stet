@@ -3,7 +3,8 @@ import printf { replace_control_chars }
 import ./display { clock, number_table, percent_text }
 import ./ledger { Work }
 import ./pay { Benchmark, HourlyRate, earns_less, is_benchmark, is_needed }
-import ./quote { Percent, Quote }
+import ./quote { Band, Percent, Quote }
+import ./stopwatch { Seconds }
 import ./tally {
   Progress, Tally, all_seconds, all_words, are_band_tallies, at_full_rate, band_fee, band_seconds,
   band_words, seconds_in,
@@ -23,6 +24,8 @@ fn pace_cells(tally: Tally, full_rate: Tally) -> List<Text> {
     pay.effort_percent(tally, full_rate).map(effort => "{effort}%") else blank,
   ]
 }
+
+const time_heading = "Time (effort is time per word, where full-rate sentences are 100%)\n"
 
 fn time_table(rows: [Row], full_rate: Tally) -> Text {
   var lines: List<List<Text>> = [
@@ -44,6 +47,12 @@ fn time_table(rows: [Row], full_rate: Tally) -> Text {
   }
 
   number_table(lines, 7)
+}
+
+fn fee_cell(tally: Tally) -> Text { pay.to_cents(tally.fee).text().with_commas() }
+
+fn per_hour_cell(tally: Tally) -> Text {
+  pay.per_hour(tally.fee, tally.times.total()).map(rate => rate.text().with_commas()) else blank
 }
 
 spec fn is_underpaid(tally: Tally, benchmark: Benchmark?) -> Bool {
@@ -88,14 +97,9 @@ fn pay_table(rows: [Row], benchmark: Benchmark?) -> Text {
 
   var lines: List<List<Text>> = [["Band", "Pays", "Fee", "Per hour", "Short by", "Verdict"]]
   for row in rows {
-    var cells: List<Text> = [
-      row.name,
-      row.pays.map(percent_text) else blank,
-      pay.to_cents(row.tally.fee).text().with_commas(),
-    ]
+    var cells: List<Text> = [row.name, row.pays.map(percent_text) else blank, fee_cell(row.tally)]
     if row.is_judged {
-      per_hour = pay.per_hour(row.tally.fee, row.tally.times.total())
-      cells.push(per_hour.map(rate => rate.text().with_commas()) else blank)
+      cells.push(per_hour_cell(row.tally))
       cells += verdict_cells(row.tally, benchmark)
     } else {
       cells += [blank, blank, blank]
@@ -110,7 +114,7 @@ fn pay_table(rows: [Row], benchmark: Benchmark?) -> Text {
 // What an underpaid band should have paid, as a percentage. It's none if the band has no words.
 data Finding { band: Size, needed: i128? }
 
-// Returns a finding for each band that's underpaid, given all the tallies from `by_band`.
+// Returns a finding for each band that's underpaid, given a tally for each band.
 fn findings(tallies: [Tally], benchmark: Benchmark) -> List<Finding> {
   claim if succeeds {
     result.map(finding => Int(finding.band))
@@ -136,41 +140,77 @@ fn findings(tallies: [Tally], benchmark: Benchmark) -> List<Finding> {
   found
 }
 
-fn Finding.line(self, quote: Quote) -> Text {
-  band = quote.bands[@band]
+fn Finding.sentence(self, bands: [Band]) -> Text {
+  band = bands[@band]
   name = replace_control_chars(band.name)
-  needed = @needed else return "  {name} took time, and has no words to pay for it.\n"
-  "  {name} pays {percent_text(band.pays_percent)} of the word rate, and needed {needed}%.\n"
+  needed = @needed else return "{name} took time, and has no words to pay for it."
+  "{name} pays {percent_text(band.pays_percent)} of the word rate, and needed {needed}%."
 }
 
-fn conclusion(quote: Quote, tallies: [Tally], benchmark: Benchmark, is_own_rate: Bool) -> Text {
+fn findings_text(
+  tallies: [Tally],
+  benchmark: Benchmark,
+  is_own_rate: Bool,
+  describe: fn(Finding) -> Text,
+) -> Text {
   hourly = pay.per_hour(benchmark.fee, benchmark.seconds) else panic("a benchmark takes time")
   source = if is_own_rate { "your own rate" } else { "what the full-rate sentences earned" }
   heading = "Against {hourly.text().with_commas()} an hour, which is {source}"
 
-  lines = findings(tallies, benchmark).map(finding => finding.line(quote)).join("")
+  lines = findings(tallies, benchmark).map(finding => "  {describe(finding)}\n").join("")
   if lines.is_empty() { "{heading}, no band is underpaid.\n" } else { "{heading}:\n{lines}" }
 }
 
-// Lists whatever makes the figures less sure than they look.
-fn caveats(work: Work) -> Text {
+// Says which bands are underpaid, or why there's no verdict.
+fn conclusion(
+  tallies: [Tally],
+  benchmark: Benchmark?,
+  is_own_rate: Bool,
+  has_finished: Bool,
+  describe: fn(Finding) -> Text,
+) -> Text {
+  if not has_finished { return "No sentence is finished, so there's no verdict.\n" }
+  against = benchmark
+    else return "No full-rate words were timed, so there's no verdict. Give a rate with --hourly.\n"
+  if tallies.all(each => each.is_empty()) {
+    return "No words are finished, so there's no verdict.\n"
+  }
+
+  findings_text(tallies, against, is_own_rate, describe)
+}
+
+// What makes the figures less sure than they look, totaled over some jobs.
+data Caveats {
+  unfinished: Int = 0,
+  estimated: Seconds = 0,
+  idle: Seconds = 0,
+  unvisited_actions: Int = 0,
+}
+
+fn Caveats.add(edit self, work: Work) {
+  @unfinished += work.unfinished.size
+  @estimated += work.charges.sum(charge => if charge.is_estimate { charge.seconds } else { 0 })
+  @idle += work.idle
+  @unvisited_actions += work.unvisited_actions
+}
+
+fn Caveats.notes(self) -> Text {
   var text = ""
-  if not work.unfinished.is_empty() {
-    sentences = work.unfinished.size.with_noun("sentence")
+  if @unfinished > 0 {
+    sentences = @unfinished.with_noun("sentence")
     text.add("Note: {sentences} still unconfirmed, and left out of the bands.\n")
   }
 
-  estimated = work.charges.sum(charge => if charge.is_estimate { charge.seconds } else { 0 })
-  if estimated > 0 {
-    text.add("Note: {clock(estimated)} in merged sentences was shared out by word count.\n")
+  if @estimated > 0 {
+    text.add("Note: {clock(@estimated)} in merged sentences was shared out by word count.\n")
   }
 
-  if work.idle > 0 {
-    text.add("Note: {clock(work.idle)} of long pauses was left out.\n")
+  if @idle > 0 {
+    text.add("Note: {clock(@idle)} of long pauses was left out.\n")
   }
 
-  if work.unvisited_actions > 0 {
-    actions = work.unvisited_actions.with_noun("edit or confirmation", "edits or confirmations")
+  if @unvisited_actions > 0 {
+    actions = @unvisited_actions.with_noun("edit or confirmation", "edits or confirmations")
     text.add("Note: {actions} came with no visit, and earned that segment no time.\n")
   }
 
@@ -188,8 +228,8 @@ spec fn is_job_benchmark(
   is_benchmark(
     chosen,
     hourly,
-    at_full_rate(quote, band => band_fee(quote, work, :finished, band)),
-    at_full_rate(quote, band => band_seconds(quote, work, :finished, band)),
+    at_full_rate(quote.bands, band => band_fee(quote, work, :finished, band)),
+    at_full_rate(quote.bands, band => band_seconds(quote, work, :finished, band)),
   )
 }
 
@@ -236,6 +276,15 @@ spec fn has_everything_once(rows: [Row], quote: Quote, work: Work) -> Bool {
     and rows[..bands].sum(row => row.tally.fee.units) + rest.fee.units == whole.fee.units
 }
 
+// Returns the rows that end both tables while any sentence is unfinished.
+fn progress_rows(finished: Tally, unfinished: Tally, last_name: Str) -> List<Row> {
+  [
+    Row { name: "Finished", tally: finished },
+    Row { name: "Unfinished", tally: unfinished, is_judged: false },
+    Row { name: last_name, tally: tally.combine([finished, unfinished]), is_judged: false },
+  ]
+}
+
 // `tallies` has each band's finished sentences.
 fn job_rows(quote: Quote, work: Work, tallies: [Tally]) -> List<Row> {
   proved require are_band_tallies(tallies, quote, work, :finished)
@@ -260,11 +309,7 @@ fn job_rows(quote: Quote, work: Work, tallies: [Tally]) -> List<Row> {
 
   unfinished = tally.combine(tally.by_band(quote, work, :unfinished))
   prove is_total(unfinished, quote, work, :unfinished)
-  rows + [
-    Row { name: "Finished", tally: finished },
-    Row { name: "Unfinished", tally: unfinished, is_judged: false },
-    Row { name: "Whole job", tally: tally.combine([finished, unfinished]), is_judged: false },
-  ]
+  rows + progress_rows(finished, unfinished, "Whole job")
 }
 
 fn is_any_finished(quote: Quote, work: Work) -> Bool {
@@ -287,13 +332,13 @@ pub fn render(quote: Quote, work: Work, hourly: HourlyRate?) -> Text {
   claim before time_table(shown, pace) {
     are_job_rows(shown, quote, work)
       and has_everything_once(shown, quote, work)
-      and pace.words == at_full_rate(quote, band => band_words(quote, work, :finished, band))
+      and pace.words == at_full_rate(quote.bands, band => band_words(quote, work, :finished, band))
       and seconds_in(pace)
-        == at_full_rate(quote, band => band_seconds(quote, work, :finished, band))
+        == at_full_rate(quote.bands, band => band_seconds(quote, work, :finished, band))
   }
 
   // She's never told that no band is underpaid when there was nothing to judge.
-  claim before conclusion(_, judged, _, _) {
+  claim before findings_text(judged, _, _, _) {
     any sentence in 0..quote.sentences.size { not work.unfinished.has(sentence) }
       and any each in judged { each.words > 0 or seconds_in(each) > 0 }
   }
@@ -304,23 +349,24 @@ pub fn render(quote: Quote, work: Work, hourly: HourlyRate?) -> Text {
   }
 
   tallies = tally.by_band(quote, work, :finished)
-  full_rate = tally.full_rate(quote, tallies)
+  full_rate = tally.full_rate(quote.bands, tallies)
   benchmark = pay.benchmark(hourly, full_rate)
   rows = job_rows(quote, work, tallies)
+  var caveats = Caveats {}
+  caveats.add(work)
 
   rate = "{quote.word_rate.text().without_trailing_zeros()} {replace_control_chars(quote.currency)}"
   sections: List<Text> = [
-    "Time (effort is time per word, where full-rate sentences are 100%)\n"
-      + time_table(rows, full_rate),
+    time_heading + time_table(rows, full_rate),
     "Pay (the full rate is {rate} a word)\n" + pay_table(rows, benchmark),
-    match benchmark {
-      _ if not is_any_finished(quote, work) => "No sentence is finished, so there's no verdict.\n"
-      some(_) if tallies.all(each => each.is_empty()) =>
-        "No words are finished, so there's no verdict.\n"
-      some(against) => conclusion(quote, tallies, against, is_own_rate: hourly is not none)
-      none => "No full-rate words were timed, so there's no verdict. Give a rate with --hourly.\n"
-    },
-    caveats(work),
+    conclusion(
+      tallies,
+      benchmark,
+      is_own_rate: hourly is not none,
+      has_finished: is_any_finished(quote, work),
+      describe: finding => finding.sentence(quote.bands),
+    ),
+    caveats.notes(),
   ]
   sections.filter(section => not section.is_empty()).join("\n")
 }

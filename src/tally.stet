@@ -1,6 +1,6 @@
 // Adds up the words, time and fee in each price band.
 import ./ledger { Work }
-import ./quote { Amount, Quote, Words, quoted_words }
+import ./quote { Amount, Band, Quote, Words, quoted_words }
 import ./stopwatch { Seconds }
 import ./visits { Charge }
 
@@ -173,25 +173,21 @@ pub fn combine(tallies: [Tally]) -> Tally {
 }
 
 // Adds up a figure over all the bands that pay exactly 100%.
-pub spec fn at_full_rate(quote: Quote, figure: fn(Int) -> Int) -> Int {
-  range_list(0, quote.bands.size).sum(band => {
-    if quote.bands.get(band) is some(quoted) and quoted.pays_percent == 100 {
-      figure(band)
-    } else {
-      0
-    }
+pub spec fn at_full_rate(bands: [Band], figure: fn(Int) -> Int) -> Int {
+  range_list(0, bands.size).sum(band => {
+    if bands.get(band) is some(quoted) and quoted.pays_percent == 100 { figure(band) } else { 0 }
   })
 }
 
-// Combines the bands that have no discount, given all the tallies from `by_band`.
-pub fn full_rate(quote: Quote, tallies: [Tally]) -> Tally {
-  require tallies.size == quote.bands.size
-  claim result.words == at_full_rate(quote, band => tallies[band].words)
-  claim result.fee.units == at_full_rate(quote, band => tallies[band].fee.units)
-  claim seconds_in(result) == at_full_rate(quote, band => seconds_in(tallies[band]))
+// Combines the bands that have no discount, given a tally for each band.
+pub fn full_rate(bands: [Band], tallies: [Tally]) -> Tally {
+  require tallies.size == bands.size
+  claim result.words == at_full_rate(bands, band => tallies[band].words)
+  claim result.fee.units == at_full_rate(bands, band => tallies[band].fee.units)
+  claim seconds_in(result) == at_full_rate(bands, band => seconds_in(tallies[band]))
 
   var undiscounted = List<Tally>()
-  for at, band in quote.bands {
+  for at, band in bands {
     if band.is_full_rate() { undiscounted.push(tallies[at]) }
   }
 

@@ -16,7 +16,7 @@ test "a merge across bands leaves each sentence in its own" {
   ]
   expect combine(found)
     == Tally { words: 50, times: Times { drafting: 80, repair: 5 }, fee: 3, full_price: 5 }
-  expect full_rate(job(), found) == found[0]
+  expect full_rate(job().bands, found) == found[0]
 }
 
 test "a perfect suggestion doesn't move a new sentence to a cheaper band" {
@@ -30,6 +30,6 @@ test "every band that pays 100% is pooled as the full rate, and no other" {
   )
   pooled = quote.parse(bands)
   log = "0 visit 1, 50 visit 2, 59 visit 3, 149 confirm 3, 149 visit 3, 160 visit 4, 163 leave"
-  expect full_rate(pooled, tallies(log, pooled))
+  expect full_rate(pooled.bands, tallies(log, pooled))
     == Tally { words: 40, times: Times { drafting: 140, review: 11 }, fee: 4, full_price: 4 }
 }
