@@ -1,6 +1,6 @@
-// Formatting that the report and the history share.
+// Formatting that the reports and the history share.
 import unicode
-import ./quote { Percent }
+import ./quote { Percent, Rate }
 import ./stopwatch { Seconds }
 
 // Writes a length of time as 4:05, or as 1:04:05 from an hour up.
@@ -12,6 +12,8 @@ pub fn clock(seconds: Seconds) -> Text {
 }
 
 pub fn percent_text(percent: Percent) -> Text { "{percent.text().without_trailing_zeros()}%" }
+
+pub fn rate_text(rate: Rate) -> Text { rate.text().without_trailing_zeros() }
 
 // Lines up rows that each have a name and then `numbers` numbers, and perhaps some words.
 pub fn number_table(rows: [List<Text>], numbers: Size) -> Text {

@@ -1,19 +1,19 @@
 // Quotes and logs for the other tests to share.
 import ./events { Action, AutoCopy, Event, InSegment, Merge, Split, Suggestion }
 import ./ledger { Ledger, Work }
-import ./quote { Percent, Quote }
+import ./quote { Percent, Quote, Rate }
 import ./similarity { Similarity }
 
-// Returns a quote file at 0.10 a word. The bands have these names and percentages. The sentences
-// have these words and bands, and their ids count from "1".
-pub fn quote_file(bands: [(Str, Percent)], sentences: [(Int, Str)]) -> Text {
+// Returns a quote file in euros. The bands have these names and percentages. The sentences have
+// these words and bands, and their ids count from "1".
+pub fn quote_file(bands: [(Str, Percent)], sentences: [(Int, Str)], rate: Rate = 0.1) -> Text {
   listed = bands.map(((name, pays)) => "\{\"name\":\"{name}\",\"pays_percent\":{pays}}").join(",")
   var entries = List<Text>()
   for at, (words, band) in sentences {
     entries.push("\{\"id\":\"{at + 1}\",\"words\":{words},\"band\":\"{band}\"}")
   }
 
-  "\{\"currency\":\"EUR\",\"word_rate\":0.1,\"bands\":[{listed}],\"sentences\":[{entries.join(",")}]}"
+  "\{\"currency\":\"EUR\",\"word_rate\":{rate},\"bands\":[{listed}],\"sentences\":[{entries.join(",")}]}"
 }
 
 // Returns such a quote, with the bands "new" (100%) and "fuzzy" (50%).

@@ -7,6 +7,8 @@ import ./events { Event, InvalidEvent }
 import ./history { History }
 import ./ledger { Ledger, Work }
 import ./pay { HourlyRate }
+import ./pool { Job }
+import ./pool_report
 import ./quote { Quote, quoted_words }
 import ./report
 
@@ -21,6 +23,10 @@ claim before io.with_stdout(_) {
 type Command =
   | report(quote: cli.File, log: cli.FileOrDash, ReportOptions)  // compare each band's time and fee
   | history(quote: cli.File, log: cli.FileOrDash, HistoryOptions)  // list each sentence's events
+  | pool(folders: Folders, ReportOptions)  // report on several jobs together
+
+// Each holds a job's quote.json and log.jsonl.
+type Folders = List<cli.File> where it.size > 0
 
 type IdleLimit = Duration
   where it >= 1s and it == Duration.from_seconds(it.seconds()), "must be whole seconds, from 1s up"
@@ -45,15 +51,20 @@ ReportOptions is cli.Cli { hourly as "--hourly RATE" }
 // read, and 3 for output that was lost.
 data Failure { exit_code: u8, message: Text }
 
-fn read_quote(file: cli.File) -> Quote {
-  source = io.read(file.path()) catch e { fail Failure { exit_code: 2, message: "{e}" } }
-  quote.parse(source) catch e {
-    fail Failure { exit_code: 1, message: "{file.text()}: {e.reason}" }
-  }
+const huge_shortfall = Failure { exit_code: 1, message: "a shortfall is too large to work with" }
+
+// `name` is what a message calls the log, and `path` is none for standard input.
+data LogFile { name: Text, path: Path? }
+
+fn LogFile.new(file: cli.FileOrDash) -> LogFile { LogFile { name: file.text(), path: file.path() } }
+
+fn read_quote(name: Str, path: Path) -> Quote {
+  source = io.read(path) catch e { fail Failure { exit_code: 2, message: "{e}" } }
+  quote.parse(source) catch e { fail Failure { exit_code: 1, message: "{name}: {e.reason}" } }
 }
 
 // Calls `after_each` with every event, once the ledger has applied it.
-fn replay(job: Quote, log: cli.FileOrDash, idle: IdleLimit, after_each: fn(Ledger, Event)) -> Work {
+fn replay(job: Quote, log: LogFile, idle: IdleLimit, after_each: fn(Ledger, Event)) -> Work {
   // At the end of any log, the editor holds exactly the words that were quoted.
   claim before Ledger.finish(last) {
     every sentence: Int {
@@ -62,7 +73,7 @@ fn replay(job: Quote, log: cli.FileOrDash, idle: IdleLimit, after_each: fn(Ledge
   }
 
   var ledger = Ledger.new(job, idle.seconds()), line_number = 0
-  io.reader_or_stdin(log.path()).each_line(line => {
+  io.reader_or_stdin(log.path).each_line(line => {
     line_number += 1
     if line.trim().is_empty() { return }
     event = events.parse(line)
@@ -72,7 +83,7 @@ fn replay(job: Quote, log: cli.FileOrDash, idle: IdleLimit, after_each: fn(Ledge
     fail match e {
       InvalidEvent(invalid) => Failure {
         exit_code: 1,
-        message: "{log.text()}: line {line_number}: {invalid.reason}",
+        message: "{log.name}: line {line_number}: {invalid.reason}",
       }
       io.Error(unreadable) => Failure { exit_code: 2, message: "{unreadable}" }
     }
@@ -81,17 +92,15 @@ fn replay(job: Quote, log: cli.FileOrDash, idle: IdleLimit, after_each: fn(Ledge
   ledger.finish()
 }
 
-fn report_text(job: Quote, log: cli.FileOrDash, options: ReportOptions) -> Text {
+fn report_text(job: Quote, log: LogFile, options: ReportOptions) -> Text {
   claim before Ledger.new(_, idle_limit) { idle_limit == options.idle.seconds() }
   claim before report.render(_, _, hourly) { hourly == options.hourly }
 
   work = replay(job, log, options.idle, (_, _) => {})
-  report.render(job, work, options.hourly) catch pay.TooLarge(_) {
-    fail Failure { exit_code: 1, message: "a shortfall is too large to work with" }
-  }
+  report.render(job, work, options.hourly) catch pay.TooLarge(_) { fail huge_shortfall }
 }
 
-fn history_text(job: Quote, log: cli.FileOrDash, options: HistoryOptions) -> Text {
+fn history_text(job: Quote, log: LogFile, options: HistoryOptions) -> Text {
   claim before Ledger.new(_, idle_limit) { idle_limit == options.idle.seconds() }
 
   var wanted = List<Size>()
@@ -108,10 +117,26 @@ fn history_text(job: Quote, log: cli.FileOrDash, options: HistoryOptions) -> Tex
   recorded.render(job, work, wanted)
 }
 
+fn read_job(folder: cli.File, idle: IdleLimit) -> Job {
+  name = folder.text()
+  quoted = read_quote("{name}/quote.json", "{folder.path()}/quote.json")
+  log = LogFile { name: "{name}/log.jsonl", path: "{folder.path()}/log.jsonl" }
+  work = replay(quoted, log, idle, (_, _) => {})
+  Job { folder: name, quote: quoted, work }
+}
+
+fn pool_text(folders: Folders, options: ReportOptions) -> Text {
+  jobs = folders.map(folder => read_job(folder, options.idle))
+  pool_report.render(jobs, options.hourly) catch pay.TooLarge(_) { fail huge_shortfall }
+}
+
 fn run(command: Command) {
   output = match command {
-    :report(quote_file, log, options) => report_text(read_quote(quote_file), log, options)
-    :history(quote_file, log, options) => history_text(read_quote(quote_file), log, options)
+    :report(quote_file, log, options) =>
+      report_text(read_quote(quote_file.text(), quote_file.path()), LogFile(log), options)
+    :history(quote_file, log, options) =>
+      history_text(read_quote(quote_file.text(), quote_file.path()), LogFile(log), options)
+    :pool(folders, options) => pool_text(folders, options)
   }
 
   io.with_stdout(print => print(output)) catch e {

@@ -144,3 +144,44 @@ test "input that makes no sense exits with 1, and prints no figures" with scenar
       == refused(1, `log: line 21: segment "6" doesn't come straight after "4"`)
   })
 }
+
+fn write_job(folder: Str, quoted: [u8], log: [u8]) {
+  write_file("{folder}/quote.json", quoted)
+  write_file("{folder}/log.jsonl", log)
+}
+
+test "the sample pooled alone has its report's tables" with scenarios {
+  with_sample(() => {
+    write_job("jan", sample_quote, sample_log)
+    options = each("", "--hourly 60 --idle 30s")
+    alone = run_command("report quote log {options}").stdout
+      .replace("Whole job", "All jobs ")
+      .replace("the full rate is 0.12 EUR a word", "in EUR, at each job's own word rate")
+    expect run_command("pool jan {options}").stdout.contains(alone.cut_text("Against").0)
+  })
+}
+
+test "a pool needs a folder, and names the one whose file is missing or makes no sense"
+    with scenarios {
+  with_sample(() => {
+    expect run_command("pool")
+      == refused(2, "too few arguments for FOLDERS...: expected at least 1 (see --help)")
+    write_job("jan", sample_quote, sample_log)
+    expect run_command("pool jan feb") == refused(2, `"feb/quote.json": no such file or folder`)
+    write_file("feb/quote.json", sample_quote)
+    expect run_command("pool jan feb") == refused(2, `"feb/log.jsonl": no such file or folder`)
+    write_job("feb", "[]", sample_log)
+    expect run_command("pool jan feb") == refused(1, "feb/quote.json: must be an object")
+    write_job("feb", sample_quote, long_pause.replace(`"1"`, `"0"`))
+    expect run_command("pool jan feb mar")
+      == refused(1, `feb/log.jsonl: line 1: there's no segment "0"`)
+  })
+}
+
+test "a pool's shortfall that can't be held exits with 1" with scenarios {
+  with_sample(() => {
+    write_job("jan", sample_quote, long_pause.replace("2027-01-04T09:10", "9000-01-04T09:10"))
+    expect run_command("pool jan --idle 99999999h --hourly 92000000000")
+      == refused(1, "a shortfall is too large to work with")
+  })
+}

@@ -1,6 +1,6 @@
 // The report that sets each band's time beside its fee.
 import printf { replace_control_chars }
-import ./display { clock, number_table, percent_text }
+import ./display { clock, number_table, percent_text, rate_text }
 import ./ledger { Work }
 import ./pay { Benchmark, HourlyRate, earns_less, is_benchmark, is_needed }
 import ./quote { Band, Percent, Quote }
@@ -12,7 +12,7 @@ import ./tally {
 
 // A line of both tables: a band, or a total, which has no one percentage. A row that has
 // unfinished sentences isn't judged, since its time isn't yet all that its fee has to pay for.
-data Row { name: Text, pays: Percent? = none, tally: Tally, is_judged: Bool = true }
+pub data Row { name: Text, pays: Percent? = none, tally: Tally, is_judged: Bool = true }
 
 const blank = "-"
 
@@ -25,9 +25,9 @@ fn pace_cells(tally: Tally, full_rate: Tally) -> List<Text> {
   ]
 }
 
-const time_heading = "Time (effort is time per word, where full-rate sentences are 100%)\n"
+pub const time_heading = "Time (effort is time per word, where full-rate sentences are 100%)\n"
 
-fn time_table(rows: [Row], full_rate: Tally) -> Text {
+pub fn time_table(rows: [Row], full_rate: Tally) -> Text {
   var lines: List<List<Text>> = [
     ["Band", "Words", "Drafting", "Review", "Repair", "Total", "Per word", "Effort"],
   ]
@@ -49,9 +49,9 @@ fn time_table(rows: [Row], full_rate: Tally) -> Text {
   number_table(lines, 7)
 }
 
-fn fee_cell(tally: Tally) -> Text { pay.to_cents(tally.fee).text().with_commas() }
+pub fn fee_cell(tally: Tally) -> Text { pay.to_cents(tally.fee).text().with_commas() }
 
-fn per_hour_cell(tally: Tally) -> Text {
+pub fn per_hour_cell(tally: Tally) -> Text {
   pay.per_hour(tally.fee, tally.times.total()).map(rate => rate.text().with_commas()) else blank
 }
 
@@ -75,7 +75,7 @@ fn verdict_cells(tally: Tally, benchmark: Benchmark?) -> List<Text> {
   if shortfall > 0 { [shortfall.text().with_commas(), "UNDERPAID"] } else { [blank, "covered"] }
 }
 
-fn pay_table(rows: [Row], benchmark: Benchmark?) -> Text {
+pub fn pay_table(rows: [Row], benchmark: Benchmark?) -> Text {
   // Each row has a line under the headings, which ends in UNDERPAID exactly when it's underpaid.
   // One that isn't judged has no verdict at all.
   claim if succeeds {
@@ -112,7 +112,7 @@ fn pay_table(rows: [Row], benchmark: Benchmark?) -> Text {
 }
 
 // What an underpaid band should have paid, as a percentage. It's none if the band has no words.
-data Finding { band: Size, needed: i128? }
+pub data Finding { band: Size, needed: i128? }
 
 // Returns a finding for each band that's underpaid, given a tally for each band.
 fn findings(tallies: [Tally], benchmark: Benchmark) -> List<Finding> {
@@ -140,7 +140,7 @@ fn findings(tallies: [Tally], benchmark: Benchmark) -> List<Finding> {
   found
 }
 
-fn Finding.sentence(self, bands: [Band]) -> Text {
+pub fn Finding.sentence(self, bands: [Band]) -> Text {
   band = bands[@band]
   name = replace_control_chars(band.name)
   needed = @needed else return "{name} took time, and has no words to pay for it."
@@ -162,7 +162,7 @@ fn findings_text(
 }
 
 // Says which bands are underpaid, or why there's no verdict.
-fn conclusion(
+pub fn conclusion(
   tallies: [Tally],
   benchmark: Benchmark?,
   is_own_rate: Bool,
@@ -180,21 +180,21 @@ fn conclusion(
 }
 
 // What makes the figures less sure than they look, totaled over some jobs.
-data Caveats {
+pub data Caveats {
   unfinished: Int = 0,
   estimated: Seconds = 0,
   idle: Seconds = 0,
   unvisited_actions: Int = 0,
 }
 
-fn Caveats.add(edit self, work: Work) {
+pub fn Caveats.add(edit self, work: Work) {
   @unfinished += work.unfinished.size
   @estimated += work.charges.sum(charge => if charge.is_estimate { charge.seconds } else { 0 })
   @idle += work.idle
   @unvisited_actions += work.unvisited_actions
 }
 
-fn Caveats.notes(self) -> Text {
+pub fn Caveats.notes(self) -> Text {
   var text = ""
   if @unfinished > 0 {
     sentences = @unfinished.with_noun("sentence")
@@ -277,7 +277,7 @@ spec fn has_everything_once(rows: [Row], quote: Quote, work: Work) -> Bool {
 }
 
 // Returns the rows that end both tables while any sentence is unfinished.
-fn progress_rows(finished: Tally, unfinished: Tally, last_name: Str) -> List<Row> {
+pub fn progress_rows(finished: Tally, unfinished: Tally, last_name: Str) -> List<Row> {
   [
     Row { name: "Finished", tally: finished },
     Row { name: "Unfinished", tally: unfinished, is_judged: false },
@@ -312,7 +312,7 @@ fn job_rows(quote: Quote, work: Work, tallies: [Tally]) -> List<Row> {
   rows + progress_rows(finished, unfinished, "Whole job")
 }
 
-fn is_any_finished(quote: Quote, work: Work) -> Bool {
+pub fn is_any_finished(quote: Quote, work: Work) -> Bool {
   for sentence in 0..quote.sentences.size {
     if not work.unfinished.has(sentence) { return true }
   }
@@ -355,7 +355,7 @@ pub fn render(quote: Quote, work: Work, hourly: HourlyRate?) -> Text {
   var caveats = Caveats {}
   caveats.add(work)
 
-  rate = "{quote.word_rate.text().without_trailing_zeros()} {replace_control_chars(quote.currency)}"
+  rate = "{rate_text(quote.word_rate)} {replace_control_chars(quote.currency)}"
   sections: List<Text> = [
     time_heading + time_table(rows, full_rate),
     "Pay (the full rate is {rate} a word)\n" + pay_table(rows, benchmark),
