@@ -1,4 +1,6 @@
 // Quotes and logs for the other tests to share.
+import json
+import time
 import ./events { Action, AutoCopy, Event, InSegment, Merge, Split, Suggestion }
 import ./ledger { Ledger, Work }
 import ./quote { Percent, Quote, Rate }
@@ -46,10 +48,25 @@ fn number(text: Str) -> Int {
   text.to_int() else panic("the shorthand needs a number here")
 }
 
-// Replays events in shorthand, separated by commas.
+// Reads events in shorthand, separated by commas.
+pub fn events_of(log: Str) -> List<Event> {
+  if log.is_empty() { [] } else { log.split(',').map(shorthand => event_of(shorthand)) }
+}
+
+// Returns a log file of events in shorthand, whose times count from 09:00 on this date.
+pub fn log_file(date: Str, log: Str) -> Text {
+  start = time.parse("{date}T09:00:00Z") else panic("the date is misspelled")
+  lines = events_of(log).map(event => {
+    at = start + (event.at - Moment.epoch())
+    "\{\"at\":\"{at}\",{json.encode(event.action).trim_prefix("\{")}\n"
+  })
+
+  lines.join("")
+}
+
+// Replays events in shorthand.
 pub fn work_of(job: Quote, log: Str, idle_limit: Int = 300) -> Work {
   var ledger = Ledger.new(job, idle_limit)
-  if log.is_empty() { return ledger.finish() }
-  for shorthand in log.split(',') { ledger.apply(event_of(shorthand)) }
+  for event in events_of(log) { ledger.apply(event) }
   ledger.finish()
 }

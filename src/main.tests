@@ -1,6 +1,7 @@
 // These tests run the real main on a simulated machine.
 import server/scenarios { CommandResult, run_command, write_file }
-import ./fixtures { quote_file }
+import ./fixtures { log_file, quote_file }
+import ./quote { Percent }
 
 const sample_quote: [u8] = embed "../sample/quote.json"
 const sample_log: [u8] = embed "../sample/log.jsonl"
@@ -183,5 +184,98 @@ test "a pool's shortfall that can't be held exits with 1" with scenarios {
     write_job("jan", sample_quote, long_pause.replace("2027-01-04T09:10", "9000-01-04T09:10"))
     expect run_command("pool jan --idle 99999999h --hourly 92000000000")
       == refused(1, "a shortfall is too large to work with")
+  })
+}
+
+const usual_bands: List<(Str, Percent)> = [("new", 100), ("fuzzy", 50)]
+const small_quote = quote_file(usual_bands, [(10, "new"), (20, "fuzzy")])
+const dearer_quote = quote_file(usual_bands, [(20, "new"), (20, "fuzzy")], rate: 0.12)
+const january = log_file("2027-01-04", "0 visit 1, 100 confirm 1, 100 visit 2, 260 confirm 2")
+const february = log_file("2027-02-04", "0 visit 1, 200 confirm 1, 200 visit 2, 290 confirm 2")
+
+test "jobs at two word rates are pooled" with scenarios {
+  with_sample(() => {
+    write_job("acme/jan", small_quote, january)
+    write_job("acme/feb", dearer_quote, february)
+    expect run_command("pool acme/jan acme/feb") == CommandResult {
+      stdout: """
+        Jobs (finished sentences only)
+        Job       Word rate  Words  Total   Fee  Per hour
+        acme/jan        0.1     30   4:20  2.00     27.69
+        acme/feb       0.12     40   4:50  3.60     44.69
+
+        Time (effort is time per word, where full-rate sentences are 100%)
+        Band      Words  Drafting  Review  Repair  Total  Per word  Effort
+        new          30      5:00    0:00    0:00   5:00     10.0s    100%
+        fuzzy        40      4:10    0:00    0:00   4:10      6.3s     63%
+        All jobs     70      9:10    0:00    0:00   9:10      7.9s     79%
+
+        Pay (in EUR, at each job's own word rate)
+        Band      Pays   Fee  Per hour  Short by  Verdict
+        new       100%  3.40     40.80         -  covered
+        fuzzy      50%  2.20     31.68      0.64  UNDERPAID
+        All jobs     -  5.60     36.65      0.64  UNDERPAID
+
+        Against 40.80 an hour, which is what the full-rate sentences earned:
+          fuzzy pays 50% of the word rate, and needed 65%. It was underpaid in 1 of 2 jobs.
+
+        """,
+    }
+  })
+}
+
+test "a pool's bands differ by percentage, and not every job can judge each" with scenarios {
+  with_sample(() => {
+    write_job("jan", small_quote, january)
+    write_job(
+      "feb",
+      quote_file(
+        [("rep", 10), ("new", 100), ("fuzzy", 60)],
+        [(10, "fuzzy"), (10, "rep"), (30, "new")],
+      ),
+      log_file(
+        "2027-02-04",
+        "0 visit 1, 50 confirm 1, 50 copy 1 2, 50 visit 2, 70 edit 2, 80 confirm 2, 80 visit 3, "
+          + "120 edit 3",
+      ),
+    )
+    march = log_file("2027-03-04", "0 visit 1, 140 confirm 1")
+    write_job("mar", quote_file(usual_bands, [(20, "fuzzy")]), march)
+    expect run_command("pool jan feb mar") == CommandResult {
+      stdout: """
+        Jobs (finished sentences only)
+        Job  Word rate  Words  Total   Fee  Per hour
+        jan        0.1     30   4:20  2.00     27.69
+        feb        0.1     20   1:20  0.70     31.50
+        mar        0.1     20   2:20  1.00     25.71
+
+        Time (effort is time per word, where full-rate sentences are 100%)
+        Band          Words  Drafting  Review  Repair  Total  Per word  Effort
+        new              10      1:40    0:00    0:00   1:40     10.0s    100%
+        fuzzy at 50%     40      5:00    0:00    0:00   5:00      7.5s     75%
+        rep              10      0:00    0:00    0:30   0:30      3.0s     30%
+        fuzzy at 60%     10      0:50    0:00    0:00   0:50      5.0s     50%
+        Finished         70      7:30    0:00    0:30   8:00      6.9s     69%
+        Unfinished       30      0:40    0:00    0:00   0:40         -       -
+        All jobs        100      8:10    0:00    0:30   8:40         -       -
+
+        Pay (in EUR, at each job's own word rate)
+        Band          Pays   Fee  Per hour  Short by  Verdict
+        new           100%  1.00     36.00         -  covered
+        fuzzy at 50%   50%  2.00     24.00      1.00  UNDERPAID
+        rep            10%  0.10     12.00      0.20  UNDERPAID
+        fuzzy at 60%   60%  0.60     43.20         -  covered
+        Finished         -  3.70     27.75      1.10  UNDERPAID
+        Unfinished       -  3.00         -         -  -
+        All jobs         -  6.70         -         -  -
+
+        Against 36.00 an hour, which is what the full-rate sentences earned:
+          fuzzy pays 50% of the word rate, and needed 75%. It was underpaid in 1 of 1 job.
+          rep pays 10% of the word rate, and needed 30%.
+
+        Note: 1 sentence still unconfirmed, and left out of the bands.
+
+        """,
+    }
   })
 }

@@ -45,6 +45,24 @@ pub spec fn earns_less(fee_units: Int, seconds: Int, benchmark: Benchmark) -> Bo
   fee_units * benchmark.seconds < benchmark.fee.units * seconds
 }
 
+pub type Verdict = covered | underpaid
+
+// Returns none if there's nothing to judge, or nothing to judge it by.
+pub fn verdict(tally: Tally, benchmark: Benchmark?) -> Verdict? {
+  claim (result is none) == (benchmark is none or (tally.words == 0 and seconds_in(tally) == 0))
+  claim (result == :underpaid)
+    == (benchmark is some(against) and earns_less(tally.fee.units, seconds_in(tally), against))
+
+  against = try benchmark
+  if tally.is_empty() { return none }
+  if against.missing(tally.fee, tally.times.total()) > 0 { :underpaid } else { :covered }
+}
+
+// Returns what the time was worth less the fee, in an Amount's units times the benchmark's seconds.
+fn Benchmark.missing(self, fee: Amount, seconds: Seconds) -> i128 {
+  i128(@fee.units) * seconds - i128(fee.units) * @seconds
+}
+
 fn divide_up(numerator: i128, denominator: i128) -> i128 {
   require numerator >= 0 and denominator > 0
 
@@ -67,7 +85,7 @@ pub fn Benchmark.shortfall(self, fee: Amount, seconds: Seconds) -> Money {
 
   claim fails == earns_less(fee.units + Int.max_value() * 1_000_000, seconds, self)
 
-  missing = i128(@fee.units) * seconds - i128(fee.units) * @seconds
+  missing = @missing(fee, seconds)
   if missing <= 0 { return 0 }
   cents = divide_up(missing, i128(@seconds) * units_per_cent)
   Money.units(Int.of(cents) else fail TooLarge {})

@@ -1,5 +1,6 @@
 // Adds up the price bands of several jobs.
 import ./ledger { Work }
+import ./pay { HourlyRate, Verdict }
 import ./quote { Band, Quote }
 import ./tally { Progress, Tally }
 
@@ -23,4 +24,20 @@ pub fn by_band(jobs: [Job], progress: Progress) -> Map<Band, Tally> {
   }
 
   pooled
+}
+
+// Judges each job alone, against her own rate or else its own full-rate sentences. Returns the
+// verdicts that each band gets, and leaves out a band that gets none.
+pub fn verdicts(jobs: [Job], hourly: HourlyRate?) -> Map<Band, List<Verdict>> {
+  var found = Map<Band, List<Verdict>>()
+  for job in jobs {
+    tallies = job.by_band(:finished)
+    benchmark = pay.benchmark(hourly, tally.full_rate(job.quote.bands, tallies))
+    for at, band in job.quote.bands {
+      verdict = pay.verdict(tallies[at], benchmark) else continue
+      found.get_or_insert(band, []).push(verdict)
+    }
+  }
+
+  found
 }

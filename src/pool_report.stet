@@ -1,7 +1,7 @@
 // The report on several jobs together.
 import printf { replace_control_chars }
 import ./display { clock, number_table, percent_text, rate_text }
-import ./pay { HourlyRate }
+import ./pay { HourlyRate, Verdict }
 import ./pool { Job }
 import ./quote { Band }
 import ./report { Caveats, Row }
@@ -52,6 +52,12 @@ fn pool_rows(jobs: [Job], bands: [Band], tallies: [Tally]) -> List<Row> {
   rows + report.progress_rows(finished, unfinished, "All jobs")
 }
 
+// Returns the end of a band's finding, given its verdict in each job where it has one.
+fn job_count(verdicts: [Verdict]) -> Text {
+  underpaid = verdicts.count(verdict => verdict == :underpaid)
+  " It was underpaid in {underpaid.with_commas()} of {verdicts.size.with_noun("job")}."
+}
+
 // The jobs all have to be in one currency.
 pub fn render(jobs: [Job], hourly: HourlyRate?) -> Text {
   require not jobs.is_empty()
@@ -62,6 +68,7 @@ pub fn render(jobs: [Job], hourly: HourlyRate?) -> Text {
   full_rate = tally.full_rate(bands, tallies)
   benchmark = pay.benchmark(hourly, full_rate)
   rows = pool_rows(jobs, bands, tallies)
+  verdicts = pool.verdicts(jobs, hourly)
   var caveats = Caveats {}
   for job in jobs { caveats.add(job.work) }
 
@@ -75,7 +82,10 @@ pub fn render(jobs: [Job], hourly: HourlyRate?) -> Text {
       benchmark,
       is_own_rate: hourly is not none,
       has_finished: jobs.any(job => report.is_any_finished(job.quote, job.work)),
-      describe: finding => finding.sentence(bands),
+      describe: finding => {
+        ending = verdicts.get(bands[finding.band]).map(each => job_count(each)) else ""
+        finding.sentence(bands) + ending
+      },
     ),
     caveats.notes(),
   ]

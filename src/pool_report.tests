@@ -64,3 +64,20 @@ test "neither a folder nor a quote can send control characters to the terminal" 
   expect found.contains(" pays 50% of the word rate")
   expect not found.contains("\u{1b}") and not found.contains("\nb")
 }
+
+test "a band can be underpaid in the pool, and in no job alone" {
+  easy = quote_file(usual_bands, [(100, "new"), (2, "fuzzy")])
+  hard = quote_file(usual_bands, [(1, "new"), (20, "fuzzy")])
+  jobs = [
+    job_of("easy", easy, "0 visit 1, 100 confirm 1, 100 visit 2, 101 confirm 2"),
+    job_of("hard", hard, "200 visit 1, 220 confirm 1, 220 visit 2, 400 confirm 2"),
+  ]
+  expect report_on(jobs).ends_with("and needed 693%. It was underpaid in 0 of 2 jobs.")
+  expect report_on(jobs, hourly: 300).ends_with("and needed 686%. It was underpaid in 1 of 2 jobs.")
+}
+
+test "a finding about a band with no words counts its jobs too" {
+  job = job_of("jan", quote_file(usual_bands, [(0, "fuzzy")]), "0 visit 1, 9 confirm 1")
+  expect report_on([job], hourly: 40)
+    .ends_with("fuzzy took time, and has no words to pay for it. It was underpaid in 1 of 1 job.")
+}
