@@ -4,6 +4,7 @@ import io
 import system
 import ./document { words_in }
 import ./events { Event, InvalidEvent }
+import ./folders { Folder }
 import ./history { History }
 import ./ledger { Ledger, Work }
 import ./pay { HourlyRate }
@@ -23,10 +24,10 @@ claim before io.with_stdout(_) {
 type Command =
   | report(quote: cli.File, log: cli.FileOrDash, ReportOptions)  // compare each band's time and fee
   | history(quote: cli.File, log: cli.FileOrDash, HistoryOptions)  // list each sentence's events
-  | pool(folders: Folders, ReportOptions)  // report on several jobs together
+  | pool(folders: FolderNames, ReportOptions)  // report on several jobs together
 
 // Each holds a job's quote.json and log.jsonl.
-type Folders = List<cli.File> where it.size > 0
+type FolderNames = List<cli.File> where it.size > 0
 
 type IdleLimit = Duration
   where it >= 1s and it == Duration.from_seconds(it.seconds()), "must be whole seconds, from 1s up"
@@ -117,16 +118,23 @@ fn history_text(job: Quote, log: LogFile, options: HistoryOptions) -> Text {
   recorded.render(job, work, wanted)
 }
 
-fn read_job(folder: cli.File, idle: IdleLimit) -> Job {
+// The log is replayed alone, so that it's refused just as `report` would refuse it.
+fn read_folder(folder: cli.File, idle: IdleLimit) -> (Folder, Work) {
   name = folder.text()
-  quoted = read_quote("{name}/quote.json", "{folder.path()}/quote.json")
+  job = read_quote("{name}/quote.json", "{folder.path()}/quote.json")
   log = LogFile { name: "{name}/log.jsonl", path: "{folder.path()}/log.jsonl" }
-  work = replay(quoted, log, idle, (_, _) => {})
-  Job { folder: name, quote: quoted, work }
+  var logged = List<Event>()
+  work = replay(job, log, idle, (_, event) => logged.push(event))
+  (Folder { name, quote: job, events: logged }, work)
 }
 
-fn pool_text(folders: Folders, options: ReportOptions) -> Text {
-  jobs = folders.map(folder => read_job(folder, options.idle))
+fn pool_text(names: FolderNames, options: ReportOptions) -> Text {
+  given = names.map(name => read_folder(name, options.idle))
+  folders.check(given.map(each => each.0)) catch clash {
+    fail Failure { exit_code: 1, message: clash.reason }
+  }
+
+  jobs = given.map(((folder, work)) => Job { folder: folder.name, quote: folder.quote, work })
   pool_report.render(jobs, options.hourly) catch pay.TooLarge(_) { fail huge_shortfall }
 }
 
@@ -136,7 +144,7 @@ fn run(command: Command) {
       report_text(read_quote(quote_file.text(), quote_file.path()), LogFile(log), options)
     :history(quote_file, log, options) =>
       history_text(read_quote(quote_file.text(), quote_file.path()), LogFile(log), options)
-    :pool(folders, options) => pool_text(folders, options)
+    :pool(names, options) => pool_text(names, options)
   }
 
   io.with_stdout(print => print(output)) catch e {

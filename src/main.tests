@@ -279,3 +279,29 @@ test "a pool's bands differ by percentage, and not every job can judge each" wit
     }
   })
 }
+
+test "jobs in different currencies, or one job given twice, exit with 1" with scenarios {
+  with_sample(() => {
+    write_job("jan", small_quote, january)
+    write_job("feb", dearer_quote, february)
+    write_job("london", dearer_quote.replace("EUR", "GBP"), february)
+    write_job(
+      "backup",
+      quote_file(usual_bands, [(10, "new"), (20, "fuzzy")], rate: 0.11),
+      log_file("2027-01-04", "0 visit 1, 100 confirm 1"),
+    )
+    expect run_command("pool jan london") == refused(1, "jan is in EUR, but london is in GBP")
+    expect run_command("pool jan feb backup") == refused(1, "jan and backup are the same job")
+    expect run_command("pool jan jan") == refused(1, "jan and jan are the same job")
+    expect run_command("pool jan jan x") == refused(2, `"x/quote.json": no such file or folder`)
+  })
+}
+
+test "an id in one job means nothing in another" with scenarios {
+  with_sample(() => {
+    write_job("jan", small_quote, january)
+    write_job("feb", quote_file(usual_bands, [(20, "new")]), february)
+    expect run_command("pool jan feb")
+      == refused(1, `feb/log.jsonl: line 3: there's no segment "2"`)
+  })
+}
