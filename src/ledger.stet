@@ -29,6 +29,7 @@ pub type Ledger {
 pub data Work {
   charges: List<Charge>,
   idle: Seconds,
+  lost: Seconds,  // what was left out because she had moved to another job
   unvisited_actions: Int,
   unfinished: Set<Size>,  // sentences with words that are still unconfirmed or under repair
 }
@@ -274,6 +275,10 @@ pub fn Ledger.apply(edit self, event: Event) {
   }
 }
 
+// Notes that she has moved to another job, so nothing more counts until her next action in this
+// one.
+pub fn Ledger.cut_short(edit self, at: Moment) { @stopwatch.cut_short(at) }
+
 // A visit that's still under way when the log ends counts up to her last action.
 pub fn Ledger.finish(self) -> Work {
   claim every sentence: Size {
@@ -291,6 +296,7 @@ pub fn Ledger.finish(self) -> Work {
   Work {
     charges: if @visit is some(visit) { @charges + visit.charges() } else { @charges },
     idle: @stopwatch.idle,
+    lost: @stopwatch.lost,
     unvisited_actions: @unvisited_actions,
     unfinished: @document.unfinished_sentences(),
   }

@@ -185,6 +185,7 @@ pub data Caveats {
   estimated: Seconds = 0,
   idle: Seconds = 0,
   unvisited_actions: Int = 0,
+  lost: Seconds = 0,
 }
 
 pub fn Caveats.add(edit self, work: Work) {
@@ -192,6 +193,7 @@ pub fn Caveats.add(edit self, work: Work) {
   @estimated += work.charges.sum(charge => if charge.is_estimate { charge.seconds } else { 0 })
   @idle += work.idle
   @unvisited_actions += work.unvisited_actions
+  @lost += work.lost
 }
 
 pub fn Caveats.notes(self) -> Text {
@@ -212,6 +214,10 @@ pub fn Caveats.notes(self) -> Text {
   if @unvisited_actions > 0 {
     actions = @unvisited_actions.with_noun("edit or confirmation", "edits or confirmations")
     text.add("Note: {actions} came with no visit, and earned that segment no time.\n")
+  }
+
+  if @lost > 0 {
+    text.add("Note: {clock(@lost)} was left out after you moved to another job.\n")
   }
 
   text

@@ -194,7 +194,7 @@ fn Job.printed(self) -> List<Text> {
     }
   }
 
-  work = Work { charges, idle: 0, unvisited_actions: 0, unfinished }
+  work = Work { charges, idle: 0, lost: 0, unvisited_actions: 0, unfinished }
   text = report.render(job, work, @hourly.map(rate => Amount.units(rate * 100_000_000)))
   text.lines().map(line => line.words().list().join(" "))
 }

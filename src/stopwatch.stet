@@ -7,11 +7,14 @@ pub type Stopwatch {
   pub readonly idle_limit: Seconds,  // the most that one pause between her actions can count for
   pub readonly last_action: Moment? = none,  // none while she's in no segment
   pub readonly worked: Seconds = 0,
-  pub readonly idle: Seconds = 0,  // the parts of pauses that were over the limit
+  pub readonly idle: Seconds = 0,       // the parts of pauses that were over the limit
+  pub readonly cut_at: Moment? = none,  // when she moved to another job, if not back since
+  pub readonly lost: Seconds = 0,       // what would have counted if no pause had been cut short
 }
 
 pub fn Stopwatch.new(idle_limit: Seconds) -> Stopwatch {
   claim result.worked == 0 and result.last_action is none and result.idle_limit == idle_limit
+  claim result.cut_at is none and result.lost == 0
 
   Stopwatch { idle_limit }
 }
@@ -23,9 +26,19 @@ table is_timed(action: Action) -> Bool {
   :suggestion(_) or :auto_copy(_) or :split(_) or :merge(_) => false
 }
 
+// Ends the pause since her last action, because she has moved to another job. Any visit stays open.
+pub fn Stopwatch.cut_short(edit self, at: Moment) {
+  if @cut_at is none { @cut_at = at }
+}
+
 // Returns the seconds that count so far in the pause since her last action.
 pub fn Stopwatch.pause_so_far(self, now: Moment) -> Seconds {
-  min(now.seconds() - (@last_action else now).seconds(), @idle_limit)
+  previous = @last_action else return 0
+  min((@cut_at else now).seconds() - previous.seconds(), @idle_limit)
+}
+
+spec fn seconds_since(start: Moment?, end: Moment) -> Int {
+  end.seconds() - (start else end).seconds()
 }
 
 // Returns the seconds that this event shows her to have worked since her last action. Events have
@@ -37,13 +50,16 @@ pub fn Stopwatch.observe(edit self, event: Event) -> Seconds {
     result == 0 and self == old self
   }
 
-  // A pause counts in full, up to the limit, and the rest of it is idle.
+  // A pause lasts until this action, unless it was cut short. It counts in full, up to the limit,
+  // and the rest of it is idle.
   claim @idle_limit == old @idle_limit
   claim if event.action is :visit(_) | :leave | :edit_text(_) | :confirm(_) {
-    waited = event.at.seconds() - (old @last_action else event.at).seconds()
+    waited = seconds_since(old @last_action, old @cut_at else event.at)
     result == min(waited, @idle_limit)
       and @idle == old @idle + waited - result
+      and @lost == old @lost + min(seconds_since(old @last_action, event.at), @idle_limit) - result
       and (@last_action else event.at) == event.at
+      and @cut_at is none
   }
 
   claim if old @last_action is none { result == 0 }
@@ -54,16 +70,18 @@ pub fn Stopwatch.observe(edit self, event: Event) -> Seconds {
   }
 
   if not is_timed(event.action) { return 0 }
+  end = @cut_at.take() else event.at
   previous = @last_action else {
     if event.action is :visit(_) { @last_action = event.at }
     return 0
   }
 
   // Each time is cut to a whole second, and not each pause, so that no fractions are lost.
-  pause: Seconds = event.at.seconds() - previous.seconds()
+  pause: Seconds = end.seconds() - previous.seconds()
   counted = min(pause, @idle_limit)
   @worked += counted
   @idle += pause - counted
+  @lost += min(event.at.seconds() - previous.seconds(), @idle_limit) - counted
   @last_action = if event.action is :leave { none } else { event.at }
   counted
 }

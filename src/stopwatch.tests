@@ -29,3 +29,19 @@ test "a merge neither shortens a pause nor extends the log" {
 test "fractions of a second add up" {
   expect timed([(0, visit), (700, edit_text), (1_400, edit_text), (2_100, :leave)]) == (2, 0)
 }
+
+// Returns the seconds worked, idle and lost in a pause of 100, which is cut short at these times.
+fn cut_short_at(cuts: [Int]) -> (Int, Int, Int) {
+  var stopwatch = Stopwatch.new(60)
+  _ = stopwatch.observe(Event { at: Moment.epoch(), action: visit })
+  for cut in cuts { stopwatch.cut_short(Moment.from_seconds(cut)) }
+  _ = stopwatch.observe(Event { at: Moment.from_seconds(100), action: edit_text })
+  (stopwatch.worked, stopwatch.idle, stopwatch.lost)
+}
+
+test "a pause ends at its first cut, and the limit applies to what remains" {
+  expect cut_short_at([]) == (60, 40, 0)
+  expect cut_short_at([0]) == (0, 0, 60)
+  expect cut_short_at([20, 50]) == (20, 0, 40)
+  expect cut_short_at([70]) == (60, 10, 0)
+}
