@@ -8,10 +8,10 @@ import ./folders { Folder }
 import ./history { History }
 import ./ledger { Ledger, Work }
 import ./pay { HourlyRate }
-import ./pool { Job }
 import ./pool_report
 import ./quote { Quote, quoted_words }
 import ./report
+import ./switching
 
 // Nothing but help is printed unless the quote and every event that was read made sense.
 claim never uses Stdout except [io.with_stdout, cli.read, cli.report]
@@ -119,22 +119,20 @@ fn history_text(job: Quote, log: LogFile, options: HistoryOptions) -> Text {
 }
 
 // The log is replayed alone, so that it's refused just as `report` would refuse it.
-fn read_folder(folder: cli.File, idle: IdleLimit) -> (Folder, Work) {
+fn read_folder(folder: cli.File, idle: IdleLimit) -> Folder {
   name = folder.text()
   job = read_quote("{name}/quote.json", "{folder.path()}/quote.json")
   log = LogFile { name: "{name}/log.jsonl", path: "{folder.path()}/log.jsonl" }
   var logged = List<Event>()
-  work = replay(job, log, idle, (_, event) => logged.push(event))
-  (Folder { name, quote: job, events: logged }, work)
+  _ = replay(job, log, idle, (_, event) => logged.push(event))
+  Folder { name, quote: job, events: logged }
 }
 
 fn pool_text(names: FolderNames, options: ReportOptions) -> Text {
   given = names.map(name => read_folder(name, options.idle))
-  folders.check(given.map(each => each.0)) catch clash {
-    fail Failure { exit_code: 1, message: clash.reason }
-  }
+  folders.check(given) catch clash { fail Failure { exit_code: 1, message: clash.reason } }
 
-  jobs = given.map(((folder, work)) => Job { folder: folder.name, quote: folder.quote, work })
+  jobs = switching.replay(given, options.idle.seconds())
   pool_report.render(jobs, options.hourly) catch pay.TooLarge(_) { fail huge_shortfall }
 }
 
