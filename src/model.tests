@@ -1,10 +1,12 @@
 // Compares the ledger and the history with a slow model that's written from README.md. The model
 // keeps a record for each word, and has no pieces or spans.
 import random
-import ./fixtures { event_of, quote_of, work_of }
+import ./fixtures { event_of, events_of, quote_of, work_of }
+import ./folders { Folder }
 import ./history { History }
-import ./ledger { Ledger }
+import ./ledger { Ledger, Work }
 import ./quote { Quote }
+import ./switching
 import ./visits { Stage }
 
 const idle_limit = 20
@@ -50,12 +52,17 @@ data Stay {
 // Something that happened, and how the history of each sentence that it touched should put it.
 data Line { at: Int, texts: Map<Int, Text> }
 
+// A visit, an edit or a confirmation in another job, which was given before or after this one.
+data Elsewhere { at: Int, is_later_job: Bool }
+
 data Model {
   words: List<Word>,
+  elsewhere: List<Elsewhere>,
   now: Int = 0,
   last_action: Int = 0,
   stay: Stay? = none,
   seconds: Map<(Int, Stage), Int> = Map(),
+  ticks: List<Int> = [],  // the time of each second that counted, in any stay
   idle: Int = 0,
   unvisited_actions: Int = 0,
   lines: List<Line> = [],
@@ -91,9 +98,14 @@ fn length_text(seconds: Int) -> Text {
 }
 
 fn Model.act(edit self) {
+  cuts = @elsewhere.filter(other => {
+    other.at > @last_action or (other.at == @last_action and other.is_later_job)
+  })
+
+  end = min(@now, cuts.map(other => other.at).min() else @now)
   if edit @stay is some(stay) {
-    for tick in @last_action..min(@now, @last_action + idle_limit) { stay.ticks.push(tick) }
-    @idle += max(@now - @last_action - idle_limit, 0)
+    for tick in @last_action..min(end, @last_action + idle_limit) { stay.ticks.push(tick) }
+    @idle += max(end - @last_action - idle_limit, 0)
   }
 
   @last_action = @now
@@ -103,6 +115,7 @@ fn Model.end_stay(edit self) {
   stay = @stay.take() else return
   count = stay.before.size
   seconds = stay.ticks.size
+  @ticks += stay.ticks
   var shares = Map<(Int, Stage), Int>()
   for at, word in stay.before {
     var stage: Stage = if word.was_confirmed or word.is_copy { :review } else { :drafting }
@@ -272,9 +285,10 @@ fn Model.story(self, sentence: Int) -> List<Text> {
 
 data Played { model: Model, job: Quote, ledger: Ledger, history: History }
 
-// Takes the session's steps in the model and in the program.
-fn play(session: Session) -> Played {
-  var model = Model { words: [] }
+// Takes the session's steps in the model and in the program. Only the model is told of
+// `elsewhere`.
+fn play(session: Session, elsewhere: List<Elsewhere> = []) -> Played {
+  var model = Model { words: [], elsewhere }
   for sentence, count in session.sentences {
     word = Word { sentence, segment: "{sentence + 1}", is_blank: count == 0 }
     model.words.grow_by(max(count, 1), word)
@@ -296,9 +310,7 @@ fn play(session: Session) -> Played {
   Played { model, job, ledger, history }
 }
 
-fn expect_same_work(session: Session) {
-  Played { model, ledger, .. } = play(session)
-  work = ledger.finish()
+fn expect_work_of(model: Model, work: Work) {
   var seconds = Map<(Int, Stage), Int>()
   for charge in work.charges {
     seconds.get_or_insert((Int(charge.sentence), charge.stage), 0) += charge.seconds
@@ -309,6 +321,11 @@ fn expect_same_work(session: Session) {
   expect work.unvisited_actions == model.unvisited_actions
   unfinished = model.words.filter(word => word.is_unfinished())
   expect work.unfinished == Set.of(unfinished.map(word => Size(word.sentence)))
+}
+
+fn expect_same_work(session: Session) {
+  Played { model, ledger, .. } = play(session)
+  expect_work_of(model, ledger.finish())
 }
 
 fn expect_same_segments(session: Session) {
@@ -394,4 +411,60 @@ test "long sessions match the model too" (seed: u64) {
   expect_same_history(session)
   expect_same_time_without_reshaping(session)
   expect_same_charges_with_every_visit_logged(session)
+}
+
+// Returns the actions that can cut a pause in one job short, given all the jobs' logs.
+fn others_of(job: Int, folders: [Folder]) -> List<Elsewhere> {
+  var found = List<Elsewhere>()
+  for other, folder in folders {
+    for event in folder.events {
+      if other != job and event.action is :visit(_) | :edit_text(_) | :confirm(_) {
+        found.push(Elsewhere { at: event.at.seconds(), is_later_job: other > job })
+      }
+    }
+  }
+
+  found
+}
+
+// All the sessions start together, so their logs overlap.
+fn expect_same_pooled_work(sessions: [Session]) {
+  alone = sessions.map(session => play(session))
+  folders = alone.map(played => {
+    Folder { name: "job", quote: played.job, events: events_of(played.model.log.join(",")) }
+  })
+
+  var ticks = List<Int>()
+  for at, job in switching.replay(folders, idle_limit) {
+    model = play(sessions[at], others_of(at, folders)).model
+    expect_work_of(model, job.work)
+    ticks += model.ticks
+
+    // Pooling adds no time to a job, and the last note has all that it takes away.
+    separate = alone[at].ledger.finish()
+    expect job.work.charges.sum(charge => charge.seconds) + job.work.lost
+      == separate.charges.sum(charge => charge.seconds)
+    if sessions.size == 1 { expect job.work == separate }
+  }
+
+  // The rules themselves count no second twice.
+  expect Set.of(ticks).size == ticks.size
+}
+
+type Sessions = List<Session> where it.size <= 3
+
+test "jobs that are open at once match the model, and share no second" (sessions: Sessions) {
+  expect_same_pooled_work(sessions)
+}
+
+// With waits in tens of seconds, many actions tie.
+test "so do long ones, pooled alone or with others" (seeds: [u64; 3], has_ties: Bool) {
+  var sessions = seeds.map(seed => long_session(seed))
+  if has_ties {
+    for edit session in sessions {
+      for edit step in session.steps { step.wait -= step.wait % 10 }
+    }
+  }
+
+  for count in 1..=3 { expect_same_pooled_work(sessions[..count]) }
 }
