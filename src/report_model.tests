@@ -2,11 +2,13 @@
 // finds each rounded figure by counting up to it, and shares no arithmetic with the program.
 import ./fixtures { quote_file }
 import ./ledger { Work }
-import ./quote { Amount, Percent }
+import ./pool
+import ./pool_report
+import ./quote { Amount, Percent, Rate }
 import ./report
 import ./visits { Charge, Stage }
 
-// A word's full price is 10 cents, so the model counts money in 10,000ths of a cent.
+// A word's full price is whole cents, so the model counts money in 10,000ths of a cent.
 const cent = 10_000
 
 table Pays  | hundredths: Int | text: Str {
@@ -21,36 +23,71 @@ table Pays  | hundredths: Int | text: Str {
 type BandNumber = Int where 0 <= it < 3
 type WordCount = Int where 0 <= it <= 12
 type Time = Int where 0 <= it <= 40
+type WordRate = Int where 8 <= it <= 12  // in cents
 type WholeRate = Int where 1 <= it <= 200
 
 // `times` has the seconds of drafting, review and repair.
 data Sentence { band: BandNumber, words: WordCount, times: [Time; 3], is_finished: Bool = true }
 type Sentences = List<Sentence> where it.size <= 6
-data Job { bands: [Pays; 3], sentences: Sentences, hourly: WholeRate? }
 
-data Totals { words: Int, fee: Int, times: List<Int>, seconds: Int }
+// The bands are named "b0", "b1" and "b2", going round from `first_name`.
+data Job {
+  bands: [Pays; 3],
+  sentences: Sentences,
+  word_rate: WordRate = 10,
+  first_name: BandNumber = 0,
+}
 
-fn Job.totals(self, is_wanted: fn(Sentence) -> Bool) -> Totals {
-  chosen = @sentences.filter(is_wanted)
-  times = List.filled_by(3, stage => chosen.sum(sentence => Int(sentence.times[stage])))
-  Totals {
-    words: chosen.sum(sentence => Int(sentence.words)),
-    fee: chosen.sum(sentence => sentence.words * 10 * @bands[sentence.band].hundredths),
-    times,
-    seconds: times.sum(),
+type Jobs = List<Job> where 1 <= it.size <= 4
+
+// What a command is given. `report` takes one job, and `pool` any number.
+data Request { jobs: Jobs, hourly: WholeRate?, is_pool: Bool = false }
+
+data Band { name: Text, pays: Text }
+
+fn Job.band(self, number: Int) -> Band {
+  Band { name: "b{(@first_name + number) % 3}", pays: @bands[number].text }
+}
+
+// `price` is the fee with no discount.
+data Totals { words: Int = 0, fee: Int = 0, price: Int = 0, times: [Int; 3], seconds: Int = 0 }
+
+fn Request.totals(self, is_wanted: fn(Sentence, Band) -> Bool) -> Totals {
+  var totals = Totals { times: [0; 3] }
+  for job in @jobs {
+    for sentence in job.sentences {
+      if not is_wanted(sentence, job.band(sentence.band)) { continue }
+      totals.words += sentence.words
+      totals.fee += sentence.words * job.word_rate * job.bands[sentence.band].hundredths
+      totals.price += sentence.words * job.word_rate * cent
+      for stage, seconds in sentence.times { totals.times[stage] += seconds }
+    }
   }
+
+  Totals { ..totals, seconds: totals.times.sum() }
 }
 
-fn Job.in_band(self, band: Int) -> Totals {
-  @totals(each => each.is_finished and each.band == band)
+fn Request.finished(self) -> Totals { @totals((each, _) => each.is_finished) }
+
+fn Request.in_band(self, wanted: Band) -> Totals {
+  @totals((each, band) => each.is_finished and band == wanted)
 }
 
-fn Job.full_rate(self) -> Totals {
-  @totals(each => each.is_finished and @bands[each.band].text == "100%")
+fn Request.full_rate(self) -> Totals {
+  @totals((each, band) => each.is_finished and band.pays == "100%")
+}
+
+fn Request.bands(self) -> List<Band> {
+  var bands = List<Band>()
+  for job in @jobs {
+    for number in 0..3 { bands.push_unique(job.band(number)) }
+  }
+
+  bands
 }
 
 // Returns a fee, and the seconds that it should pay for.
-fn Job.benchmark(self) -> (Int, Int)? {
+fn Request.benchmark(self) -> (Int, Int)? {
   if @hourly is some(rate) { return (rate * 100 * cent, 3600) }
   full = @full_rate()
   if full.words > 0 and full.seconds > 0 { (full.fee, full.seconds) } else { none }
@@ -81,7 +118,7 @@ fn time_cells(row: Totals) -> Text {
   "{row.words} {row.times.map(minutes).join(" ")} {minutes(row.seconds)}"
 }
 
-fn Job.time_line(self, name: Str, row: Totals) -> Text {
+fn Request.time_line(self, name: Str, row: Totals) -> Text {
   full = @full_rate()
   pace = if row.words == 0 { "-" } else { "{(F64(row.seconds) / F64(row.words)).to_fixed(1)}s" }
   var effort = "-"
@@ -93,40 +130,55 @@ fn Job.time_line(self, name: Str, row: Totals) -> Text {
   "{name} {time_cells(row)} {pace} {effort}"
 }
 
-fn Job.pay_line(self, name: Str, pays: Str, row: Totals) -> Text {
+fn fee_cells(row: Totals) -> Text {
   hourly = if row.seconds == 0 { "-" } else { nearest_cent(row.fee * 3600, row.seconds) }
+  "{nearest_cent(row.fee, 1)} {hourly}"
+}
+
+fn Request.pay_line(self, name: Str, pays: Str, row: Totals) -> Text {
   var verdict = "- -"
   if @benchmark() is some(benchmark) and (row.words > 0 or row.seconds > 0) {
     short = least(cents => covers(row.fee + cents * cent, row.seconds, benchmark))
     verdict = if short == 0 { "- covered" } else { "{money(short)} UNDERPAID" }
   }
 
-  "{name} {pays} {nearest_cent(row.fee, 1)} {hourly} {verdict}"
+  "{name} {pays} {fee_cells(row)} {verdict}"
 }
 
-fn Job.conclusion(self) -> List<Text> {
-  if not @sentences.any(each => each.is_finished) {
+fn Request.alone(self, job: Job) -> Request { Request { jobs: [job], hourly: @hourly } }
+
+// Reads the band's verdict from its line in each job's own report.
+fn Request.ending(self, band: Band) -> Text {
+  lines = @jobs.map(job => @alone(job).pay_line("", "", @alone(job).in_band(band)))
+  underpaid = lines.count(line => line.ends_with("UNDERPAID"))
+  judged = underpaid + lines.count(line => line.ends_with("covered"))
+  if not @is_pool or judged == 0 { return "" }
+  " It was underpaid in {underpaid} of {judged} {if judged == 1 { "job" } else { "jobs" }}."
+}
+
+fn Request.conclusion(self) -> List<Text> {
+  if not @jobs.any(job => job.sentences.any(each => each.is_finished)) {
     return ["No sentence is finished, so there's no verdict."]
   }
 
   benchmark = @benchmark()
     else return ["No full-rate words were timed, so there's no verdict. Give a rate with --hourly."]
 
-  done = @totals(each => each.is_finished)
-  if done.words == 0 and done.seconds == 0 {
+  if @finished().words == 0 and @finished().seconds == 0 {
     return ["No words are finished, so there's no verdict."]
   }
 
   var found = List<Text>()
-  for band, pays in @bands {
+  for band in @bands() {
     row = @in_band(band)
     if covers(row.fee, row.seconds, benchmark) { continue }
-    if row.words == 0 {
-      found.push("b{band} took time, and has no words to pay for it.")
-    } else {
-      needed = least(percent => covers(row.words * 1000 * percent, row.seconds, benchmark))
-      found.push("b{band} pays {pays.text} of the word rate, and needed {needed}%.")
+    var finding = "took time, and has no words to pay for it."
+    if row.words > 0 {
+      needed = least(percent => covers(row.price / 100 * percent, row.seconds, benchmark))
+      finding = "pays {band.pays} of the word rate, and needed {needed}%."
     }
+
+    found.push("{band.name} {finding}{@ending(band)}")
   }
 
   source = if @hourly is none { "what the full-rate sentences earned" } else { "your own rate" }
@@ -135,33 +187,57 @@ fn Job.conclusion(self) -> List<Text> {
   found
 }
 
+fn Job.rate_text(self) -> Text { "0.{@word_rate.zero_pad(2)}".trim_suffix("0") }
+
+fn Request.jobs_table(self) -> List<Text> {
+  var lines: List<Text> = [
+    "Jobs (finished sentences only)",
+    "Job Word rate Words Total Fee Per hour",
+  ]
+  for at, job in @jobs {
+    row = @alone(job).finished()
+    lines.push("job{at} {job.rate_text()} {row.words} {minutes(row.seconds)} {fee_cells(row)}")
+  }
+
+  lines + [""]
+}
+
 // The model's report, with one space between columns.
-fn Job.expected(self) -> List<Text> {
+fn Request.expected(self) -> List<Text> {
   var times: List<Text> = [
     "Time (effort is time per word, where full-rate sentences are 100%)",
     "Band Words Drafting Review Repair Total Per word Effort",
   ]
   var fees: List<Text> = [
-    "Pay (the full rate is 0.1 EUR a word)",
+    "Pay (the full rate is {@jobs[0].rate_text()} EUR a word)",
     "Band Pays Fee Per hour Short by Verdict",
   ]
-  for band, pays in @bands {
-    times.push(@time_line("b{band}", @in_band(band)))
-    fees.push(@pay_line("b{band}", pays.text, @in_band(band)))
+  var last = "Whole job"
+  if @is_pool {
+    times = @jobs_table() + times
+    fees[0] = "Pay (in EUR, at each job's own word rate)"
+    last = "All jobs"
   }
 
-  left = @sentences.count(each => not each.is_finished)
-  judged = if left == 0 { "Whole job" } else { "Finished" }
-  times.push(@time_line(judged, @totals(each => each.is_finished)))
-  fees.push(@pay_line(judged, "-", @totals(each => each.is_finished)))
+  for band in @bands() {
+    has_namesake = @bands().any(other => other.name == band.name and other != band)
+    name = if has_namesake { "{band.name} at {band.pays}" } else { copy band.name }
+    times.push(@time_line(name, @in_band(band)))
+    fees.push(@pay_line(name, band.pays, @in_band(band)))
+  }
+
+  left = @jobs.sum(job => job.sentences.count(each => not each.is_finished))
+  judged = if left == 0 { copy last } else { "Finished" }
+  times.push(@time_line(judged, @finished()))
+  fees.push(@pay_line(judged, "-", @finished()))
 
   var ending = @conclusion()
   if left > 0 {
-    rest = @totals(each => not each.is_finished)
-    whole = @totals(_ => true)
-    times += ["Unfinished {time_cells(rest)} - -", "Whole job {time_cells(whole)} - -"]
+    rest = @totals((each, _) => not each.is_finished)
+    whole = @totals((_, _) => true)
+    times += ["Unfinished {time_cells(rest)} - -", "{last} {time_cells(whole)} - -"]
     fees.push("Unfinished - {nearest_cent(rest.fee, 1)} - - -")
-    fees.push("Whole job - {nearest_cent(whole.fee, 1)} - - -")
+    fees.push("{last} - {nearest_cent(whole.fee, 1)} - - -")
     count = if left == 1 { "1 sentence" } else { "{left} sentences" }
     ending += ["", "Note: {count} still unconfirmed, and left out of the bands."]
   }
@@ -169,13 +245,12 @@ fn Job.expected(self) -> List<Text> {
   times + [""] + fees + [""] + ending
 }
 
-// The program's report, in the same form.
-fn Job.printed(self) -> List<Text> {
-  names = ["b0", "b1", "b2"]
+// The job as the program holds it.
+fn Job.loaded(self, folder: Str) -> pool.Job {
+  names = List.filled_by(3, band => @band(band).name)
   bands = List.filled_by(3, band => (names[band][..], Percent.units(@bands[band].hundredths)))
-  job = quote.parse(
-    quote_file(bands, @sentences.map(each => (Int(each.words), names[each.band][..])))
-  )
+  sentences = @sentences.map(each => (Int(each.words), names[each.band][..]))
+  quoted = quote.parse(quote_file(bands, sentences, Rate.units(@word_rate * 100)))
 
   var charges = List<Charge>(), unfinished = Set<Size>()
   for at, sentence in @sentences {
@@ -195,15 +270,35 @@ fn Job.printed(self) -> List<Text> {
   }
 
   work = Work { charges, idle: 0, lost: 0, unvisited_actions: 0, unfinished }
-  text = report.render(job, work, @hourly.map(rate => Amount.units(rate * 100_000_000)))
+  pool.Job { folder, quote: quoted, work }
+}
+
+// The program's report, in the same form as the model's.
+fn Request.printed(self) -> List<Text> {
+  jobs = List.filled_by(@jobs.size, at => @jobs[at].loaded("job{at}"))
+  hourly = @hourly.map(rate => Amount.units(rate * 100_000_000))
+  text = if @is_pool {
+    pool_report.render(jobs, hourly)
+  } else {
+    report.render(jobs[0].quote, jobs[0].work, hourly)
+  }
+
   text.lines().map(line => line.words().list().join(" "))
 }
 
-test "every figure and verdict in the report matches the model" (job: Job) {
-  expect job.printed() == job.expected()
+fn Request.with_sentences(self, change: fn([Sentence]) -> List<Sentence>) -> Request {
+  Request { ..self, jobs: @jobs.map(job => Job { ..job, sentences: change(job.sentences) }) }
+}
 
-  done = Job { ..job, sentences: job.sentences.map(each => Sentence { ..each, is_finished: true }) }
+fn expect_same_report(request: Request) {
+  expect request.printed() == request.expected()
+
+  done = request.with_sentences(all => all.map(each => Sentence { ..each, is_finished: true }))
   expect done.printed() == done.expected()
+}
+
+test "every figure and verdict in the report matches the model" (job: Job, hourly: WholeRate?) {
+  expect_same_report(Request { jobs: [job], hourly })
 }
 
 test "so they do around a tie, whichever bands make up the full rate" {
@@ -213,18 +308,50 @@ test "so they do around a tie, whichever bands make up the full rate" {
     Sentence { band: 1, words: 2, times: [0, 0, each(0, 4, 6, 7, 12, 13)] },
     Sentence { band: 2, words: each(0, 5), times: [9, 4, 2] },
   ]
-  job = Job { bands, sentences, hourly: each(none, some(60)) }
-  expect job.printed() == job.expected()
+  request = Request { jobs: [Job { bands, sentences }], hourly: each(none, some(60)) }
+  expect request.printed() == request.expected()
 }
 
-// Returns the bands' rows and the conclusion.
-fn Job.judgments(self) -> List<Text> {
-  others = ["", "Finished", "Unfinished", "Whole", "Note:"]
+test "so they do in a pool, whether or not its jobs share bands" (jobs: Jobs, hourly: WholeRate?) {
+  expect_same_report(Request { jobs, hourly, is_pool: true })
+
+  alike = jobs.map(job => Job { ..job, bands: [:full, :half, jobs[0].bands[2]], first_name: 0 })
+  expect_same_report(Request { jobs: alike, hourly, is_pool: true })
+}
+
+// Returns the bands' rows and the conclusion, and any table of jobs.
+fn Request.judgments(self) -> List<Text> {
+  others = ["", "Finished", "Unfinished", "Whole", "All", "Note:"]
   @printed().filter(line => not others.has(line.cut(' ').0))
 }
 
 // This needs no model. Whatever the unfinished sentences hold, they can't sway a verdict.
-test "the bands are judged as if only the finished sentences had been quoted" (job: Job) {
-  finished = Job { ..job, sentences: job.sentences.filter(each => each.is_finished) }
-  expect job.judgments() == finished.judgments()
+fn expect_only_finished_judged(request: Request) {
+  finished = request.with_sentences(all => all.filter(each => each.is_finished))
+  expect request.judgments() == finished.judgments()
+}
+
+test "the bands are judged as if only the finished sentences had been quoted" (
+  job: Job,
+  hourly: WholeRate?,
+) {
+  expect_only_finished_judged(Request { jobs: [job], hourly })
+}
+
+test "so are a pool's" (jobs: Jobs, hourly: WholeRate?) {
+  expect_only_finished_judged(Request { jobs, hourly, is_pool: true })
+}
+
+test "a job pooled alone has its report's figures and verdicts" (job: Job, hourly: WholeRate?) {
+  alone = Request { jobs: [job], hourly }
+  pooled = Request { ..alone, is_pool: true }.printed()[4..].map(line => {
+    line.trim_suffix(" It was underpaid in 1 of 1 job.")
+      .replace("All jobs", "Whole job")
+      .replace(
+        "in EUR, at each job's own word rate",
+        "the full rate is {job.rate_text()} EUR a word",
+      )
+  })
+
+  expect pooled == alone.printed()
 }
