@@ -71,3 +71,4 @@
   has a row in a pool even if no sentence is in it.
 - A pool reads its folders in order, and a bad file is reported before any clash between jobs.
 - A pool is refused if its jobs' full prices add up to over about 92 billion.
+- `pool` can't read a quote or a log that's a link leading out of its folder. The folder may be a link.

@@ -1,5 +1,5 @@
 #!/bin/sh
-# Runs both commands on a job of 1.2 million words and 750,000 events, whose figures are known.
+# Runs each command on a job of 1.2 million words and 750,000 events, whose figures are known.
 set -eu
 groups=30000
 
@@ -57,3 +57,15 @@ expect_line half.txt 'Whole job - 90,000.00 - - -'
 "$PROGRAM" history quote.json log.jsonl > history.txt
 test "$(grep -c '^Sentence ' history.txt)" = $((4 * groups))
 test "$(grep -c 'review 0:00, repair 0:15$' history.txt)" = $groups
+
+# A second job has the same log, and another word rate and ids. Each of her actions in the first is
+# tied with one in the second, which comes last, so all the time goes there.
+mkdir first second
+mv quote.json log.jsonl first
+sed 's/"d\([0-9]\)/"e\1/g; s/"word_rate":0.1/"word_rate":0.2/' first/quote.json > second/quote.json
+sed 's/"d\([0-9]\)/"e\1/g' first/log.jsonl > second/log.jsonl
+"$PROGRAM" pool first second > pool.txt
+expect_line pool.txt 'first 0.1 1,200,000 0:00 90,000.00 -'
+expect_line pool.txt 'second 0.2 1,200,000 875:00:00 180,000.00 205.71'
+expect_line pool.txt ' fuzzy pays 50% of the word rate, and needed 75%. It was underpaid in 1 of 1 job.'
+expect_line pool.txt 'Note: 875:00:00 was left out after you moved to another job.'
