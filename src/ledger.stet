@@ -75,7 +75,7 @@ spec fn made_by(action: Action) -> List<Text> {
 }
 
 // Only a claim calls this, since a claim can't call a method that edits.
-fn after_observing(take stopwatch: Stopwatch, event: Event) -> Stopwatch {
+pub fn after_observing(take stopwatch: Stopwatch, event: Event) -> Stopwatch {
   _ = stopwatch.observe(event)
   stopwatch
 }

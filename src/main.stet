@@ -13,12 +13,17 @@ import ./quote { Quote, quoted_words }
 import ./report
 import ./switching
 
-// Nothing but help is printed unless the quote and every event that was read made sense.
-claim never uses Stdout except [io.with_stdout, cli.read, cli.report]
-
-claim before io.with_stdout(_) {
-  quote.parse returned _ and events.parse never failed and Ledger.apply never failed
+spec fn has_no_refusal() -> Bool {
+  quote.parse never failed
+    and events.parse never failed
+    and Ledger.apply never failed
+    and folders.check never failed
 }
+
+// Nothing but help is printed unless every quote and every event that was read made sense, and any
+// jobs could be pooled.
+claim never uses Stdout except [io.with_stdout, cli.read, cli.report]
+claim before io.with_stdout(_) { quote.parse returned _ and has_no_refusal() }
 
 // Shows whether a translation job's discounted matches really took less effort.
 type Command =
@@ -72,6 +77,11 @@ fn replay(job: Quote, log: LogFile, idle: IdleLimit, after_each: fn(Ledger, Even
       words_in(last.document.segments, sentence) == quoted_words(job, sentence)
     }
   }
+
+  claim if succeeds { events.parse never failed and Ledger.apply never failed }
+
+  // A log that's replayed alone has no pause cut short.
+  claim before Ledger.apply(ledger, _) { ledger.stopwatch.cut_at is none }
 
   var ledger = Ledger.new(job, idle.seconds()), line_number = 0
   io.reader_or_stdin(log.path).each_line(line => {
@@ -129,7 +139,18 @@ fn read_folder(folder: cli.File, idle: IdleLimit) -> Folder {
 }
 
 fn pool_text(names: FolderNames, options: ReportOptions) -> Text {
-  given = names.map(name => read_folder(name, options.idle))
+  claim before switching.replay(_, idle_limit) { idle_limit == options.idle.seconds() }
+  claim if succeeds { quote.parse returned _ and has_no_refusal() }
+  claim before pool_report.render(_, hourly) { hourly == options.hourly }
+
+  var given = List<Folder>()
+  for at, name in names {
+    invariant at == 0 or quote.parse returned _
+    invariant has_no_refusal()
+
+    given.push(read_folder(name, options.idle))
+  }
+
   folders.check(given) catch clash { fail Failure { exit_code: 1, message: clash.reason } }
 
   jobs = switching.replay(given, options.idle.seconds())

@@ -12,6 +12,22 @@ pub type Stopwatch {
   pub readonly lost: Seconds = 0,       // what would have counted if no pause had been cut short
 }
 
+pub spec fn is_running(stopwatch: Stopwatch) -> Bool {
+  stopwatch.last_action is not none and stopwatch.cut_at is none
+}
+
+// Says whether all that the stopwatch has been told of had happened by `now`.
+pub spec fn is_as_of(stopwatch: Stopwatch, now: Moment) -> Bool {
+  end = stopwatch.cut_at else now
+  (stopwatch.last_action else end) <= end <= now
+}
+
+// The seconds worked by `now`, including what the pause that's under way will count for so far.
+pub spec fn earned_by(stopwatch: Stopwatch, now: Moment) -> Int {
+  pause = seconds_since(stopwatch.last_action, stopwatch.cut_at else now)
+  stopwatch.worked + min(pause, stopwatch.idle_limit)
+}
+
 pub fn Stopwatch.new(idle_limit: Seconds) -> Stopwatch {
   claim result.worked == 0 and result.last_action is none and result.idle_limit == idle_limit
   claim result.cut_at is none and result.lost == 0
