@@ -141,11 +141,17 @@ fn read_folder(folder: cli.File, idle: IdleLimit) -> Folder {
 fn pool_text(names: FolderNames, options: ReportOptions) -> Text {
   claim before switching.replay(_, idle_limit) { idle_limit == options.idle.seconds() }
   claim if succeeds { quote.parse returned _ and has_no_refusal() }
+  claim before switching.replay(pooled, _) {
+    pooled.size == names.size
+      and last folders.check(checked) returned _
+      and identical(checked, pooled)
+  }
+
   claim before pool_report.render(_, hourly) { hourly == options.hourly }
 
   var given = List<Folder>()
   for at, name in names {
-    invariant at == 0 or quote.parse returned _
+    invariant given.size == at and (at == 0 or quote.parse returned _)
     invariant has_no_refusal()
 
     given.push(read_folder(name, options.idle))
