@@ -1,11 +1,11 @@
 // The report on several jobs together.
 import printf { replace_control_chars }
 import ./display { clock, number_table, percent_text, rate_text }
-import ./pay { HourlyRate, Verdict }
-import ./pool { Job }
+import ./pay { HourlyRate, Verdict, is_benchmark }
+import ./pool { Job, is_listed, is_pooled }
 import ./quote { Band }
 import ./report { Caveats, Row }
-import ./tally { Tally }
+import ./tally { Progress, Tally, all_seconds, all_words, at_full_rate, seconds_in }
 
 fn jobs_table(jobs: [Job]) -> Text {
   var lines: List<List<Text>> = [["Job", "Word rate", "Words", "Total", "Fee", "Per hour"]]
@@ -26,6 +26,8 @@ fn jobs_table(jobs: [Job]) -> Text {
 
 // A name that has several percentages is shown with each.
 fn row_names(bands: [Band]) -> List<Text> {
+  claim result.size == bands.size
+
   var uses = Map<Text, Int>()
   for band in bands { uses.increment(band.name) }
   bands.map(band => if uses[band.name] == 1 {
@@ -35,14 +37,71 @@ fn row_names(bands: [Band]) -> List<Text> {
   })
 }
 
+// Says whether a tally has the words and the time of all the sentences that have this progress.
+spec fn is_total(words: Int, seconds: Int, jobs: [Job], progress: Progress) -> Bool {
+  words == jobs.sum(job => all_words(job.quote, job.work, progress))
+    and seconds == jobs.sum(job => all_seconds(job.work, progress))
+}
+
+// Says whether there's a judged row for each band, and one for them all. The bands' rows and any
+// for unfinished sentences add up to the last, which has every job's words and all the counted
+// time.
+spec fn are_pool_rows(rows: [Row], jobs: [Job], tallies: [Tally]) -> Bool {
+  bands = tallies.size
+  has_unfinished = any job in jobs { not job.work.unfinished.is_empty() }
+  if rows.size != bands + (if has_unfinished { 3 } else { 1 }) { return false }
+
+  finished = rows[bands].tally
+  rest = rows.get(bands + 1)?.tally else Tally {}
+  whole = rows[rows.size - 1].tally
+  (every at, row in rows { row.is_judged == (at <= bands) })
+    and (every band, tally in tallies { rows[band].tally == tally })
+    and finished.words == tallies.sum(each => each.words)
+    and finished.fee.units == tallies.sum(each => each.fee.units)
+    and seconds_in(finished) == tallies.sum(each => seconds_in(each))
+    and is_total(rest.words, seconds_in(rest), jobs, :unfinished)
+    and finished.words + rest.words == whole.words
+    and seconds_in(finished) + seconds_in(rest) == seconds_in(whole)
+    and whole.words == jobs.sum(job => job.quote.sentences.sum(each => each.words))
+    and seconds_in(whole) == jobs.sum(job => job.work.charges.sum(charge => charge.seconds))
+}
+
+proof fn progress_divides_jobs(jobs: [Job]) {
+  claim jobs.sum(job => all_words(job.quote, job.work, :finished))
+      + jobs.sum(job => all_words(job.quote, job.work, :unfinished))
+    == jobs.sum(job => job.quote.sentences.sum(each => each.words))
+  claim jobs.sum(job => all_seconds(job.work, :finished))
+      + jobs.sum(job => all_seconds(job.work, :unfinished))
+    == jobs.sum(job => job.work.charges.sum(charge => charge.seconds))
+  claim if jobs.all(job => job.work.unfinished.is_empty()) { is_total(0, 0, jobs, :unfinished) }
+
+  if jobs.last() is some(job) {
+    tally.progress_divides_job(job.quote, job.work)
+    progress_divides_jobs(jobs[..jobs.size - 1])
+  }
+}
+
 // `tallies` has each band's finished sentences.
 fn pool_rows(jobs: [Job], bands: [Band], tallies: [Tally]) -> List<Row> {
+  proved require tallies.size == bands.size
+  proved require is_total(
+    tallies.sum(each => each.words),
+    tallies.sum(each => seconds_in(each)),
+    jobs,
+    :finished,
+  )
+  claim are_pool_rows(result, jobs, tallies)
+
   names = row_names(bands)
   var rows = List<Row>()
   for at, band in bands {
+    invariant rows.size == at
+      and every done, row in rows { row.is_judged and row.tally == tallies[done] }
+
     rows.push(Row { name: names[at], pays: band.pays_percent, tally: tallies[at] })
   }
 
+  proof progress_divides_jobs(jobs)
   finished = tally.combine(tallies)
   if jobs.all(job => job.work.unfinished.is_empty()) {
     return rows + [Row { name: "All jobs", tally: finished }]
@@ -58,9 +117,42 @@ fn job_count(verdicts: [Verdict]) -> Text {
   " It was underpaid in {underpaid.with_commas()} of {verdicts.size.with_noun("job")}."
 }
 
+// Says whether these are the bands that the jobs list, and each one's finished sentences.
+spec fn are_pooled(bands: [Band], tallies: [Tally], jobs: [Job]) -> Bool {
+  tallies.size == bands.size
+    and (every band: Band { bands.has(band) == is_listed(band, jobs) })
+    and every at, band in bands { is_pooled(tallies[at], band, jobs, :finished) }
+}
+
 // The jobs all have to be in one currency.
 pub fn render(jobs: [Job], hourly: HourlyRate?) -> Text {
   require not jobs.is_empty()
+
+  // The verdicts are about the pooled bands, and the benchmark is her own rate, or else what the
+  // bands that pay 100% earned.
+  claim before report.pay_table(judged, against) {
+    last pool_rows(_, listed, figures) returned made
+      and judged == made
+      and are_pooled(listed, figures, jobs)
+      and are_pool_rows(judged, jobs, figures)
+      and is_benchmark(
+        against,
+        hourly,
+        at_full_rate(listed, band => figures[band].fee.units),
+        at_full_rate(listed, band => seconds_in(figures[band])),
+      )
+  }
+
+  // The time table has the same rows, and the findings the same tallies and benchmark.
+  claim before report.time_table(shown, _) {
+    last pool_rows(_, _, _) returned made and shown == made
+  }
+
+  claim before report.findings(judged, against) {
+    (last pool_rows(_, _, figures) returned _ and judged == figures)
+      and (last report.pay_table(_, used) returned _ and used == against)
+      and any each in judged { each.words > 0 or seconds_in(each) > 0 }
+  }
 
   pooled = pool.by_band(jobs, :finished)
   bands = pooled.keys()
