@@ -150,12 +150,7 @@ fn pool_text(names: FolderNames, options: ReportOptions) -> Text {
   claim before pool_report.render(_, hourly) { hourly == options.hourly }
 
   var given = List<Folder>()
-  for at, name in names {
-    invariant given.size == at and (at == 0 or quote.parse returned _)
-    invariant has_no_refusal()
-
-    given.push(read_folder(name, options.idle))
-  }
+  for name in names { given.push(read_folder(name, options.idle)) }
 
   folders.check(given) catch clash { fail Failure { exit_code: 1, message: clash.reason } }
 
