@@ -8,6 +8,7 @@ automatic copies, and shows which discounts left you underpaid.
     tmp/main report sample/quote.json sample/log.jsonl
     tmp/main report sample/quote.json sample/log.jsonl --hourly 60 --idle 2m
     tmp/main history sample/quote.json sample/log.jsonl --sentence 7
+    tmp/main pool sample      # or any number of jobs' folders
 
 The first report is:
 
@@ -52,6 +53,37 @@ If no sentence is finished, or those that are have no words and took no time, th
 with `--hourly`. The log can't say whether you'll come back to an untouched copy, so **repetitions may
 look better than they are until the job ends.**
 
+## Many jobs together
+On a small job, a few slow sentences can flip a verdict. `pool FOLDER...` judges the sentences of many
+jobs together, and takes `--hourly` and `--idle`. Each folder holds a job's `quote.json` and
+`log.jsonl`, and ids belong to their own job. It prints what `report` would, except that:
+- A first table lists each job's word rate, and its finished sentences' words, time, fee and pay per
+  hour. The last row of the other two is `All jobs`.
+- Bands with the same name and percentage share a row, in order of first listing. If a name has several
+  percentages, its rows are "fuzzy at 50%" and "fuzzy at 60%".
+- Each fee, and each needed percentage, is at each job's own word rate. Without `--hourly`, the
+  benchmark is what all the jobs' finished full-rate sentences earned together.
+- Each finding ends like "It was underpaid in 2 of 3 jobs." For that, each job is judged alone, with its
+  time as counted here, against `--hourly` or else its own full-rate sentences. Only the jobs where the
+  band gets a verdict are counted, and with none the ending is left off.
+
+**Pooling easy jobs with hard ones can tilt a verdict.** If most of your full-rate words came from easy
+jobs, and most of a band's from hard ones, the band can look underpaid though it was covered in every
+job. It can also go the other way. So read the count of jobs too, and pool jobs that are alike.
+
+When you switch between open jobs, no second is counted twice:
+- A pause in one log is cut short by your next visit, edit or confirmation in any other, and by no other
+  event. The idle limit, and the note on long pauses, apply to what remains.
+- Your visit in the first job stays open, and earns time again from your next edit or confirmation there.
+- **Of two actions at the same instant, the one in the job given later comes last,** so that job gets
+  the time that follows. The order of the folders can therefore change the figures.
+- The notes total all the jobs, and a last one gives any time that separate reports would have counted.
+
+A bad file stops the run as it would stop `report`. The exit code is also 1 for jobs in different
+currencies, a total price that would be too large for one job, or one job given twice, even as an
+earlier backup. Two jobs are the same if their quotes list the same ids and words in the same order,
+and their logs start at the same instant or are both empty.
+
 ## The quote
 A JSON file like [sample/quote.json](sample/quote.json), with the `currency`, the full `word_rate`,
 the `bands` (each with a `name` and a `pays_percent`), and the `sentences` in the order of the source
@@ -95,11 +127,12 @@ nothing is refused.
 - **Words.** The editor starts with exactly the quote's words for each sentence, and has as many after
   every event. Where a split falls, where a sentence with no words goes, and the order of a segment's
   words are only tested.
-- **Time worked.** A pause counts in full up to the idle limit, and both commands use the `--idle`
-  that you gave. Splits, merges, copies and suggestions add no time, move none that has been charged,
-  and don't affect how other events are timed. The time charged to sentences adds up to the time
-  worked. Each sentence in a merged segment, or each part of one that was split, gets within a second
-  of its share of a visit by word count. Which stage gets the time is only tested.
+- **Time worked.** A pause counts in full up to the idle limit, unless `pool` cuts it short, and each
+  command uses the `--idle` that you gave. Splits, merges, copies and suggestions add no time, move
+  none that has been charged, and don't affect how other events are timed. The time charged to
+  sentences adds up to the time worked. Each sentence in a merged segment, or each part of one that was
+  split, gets within a second of its share of a visit by word count. Which stage gets the time is only
+  tested.
 - **Copies.** A sentence, and so an automatic copy, earns time only while you're visiting it, and only
   a visit, as described above, takes you to it. A `visit` or a `leave` ends the one before, and a
   `visit` brings no earlier time with it. When the segment that you're in is split or merged, telling
@@ -112,11 +145,11 @@ nothing is refused.
   sentences in exactly the bands that pay 100%. A band's cell in the pay table says UNDERPAID exactly
   when it earned less per hour than that, and so does the cell for the bands' total. The findings below
   the table are for just those bands, and each needed percentage is the least whole one that would
-  have paid. A row that holds an unfinished sentence has no verdict, and with nothing finished you're
-  never told that no band is underpaid. Given a fee and a time, the shortfall is the fewest cents that
-  make up the difference, and given two totals, the effort is their ratio of time per word, rounded
-  up. Laying out the tables, wording the findings, filling the other cells and printing it all are
-  only tested.
+  have paid. A row that holds an unfinished sentence has no verdict, and unless some band has a
+  verdict you're never told that none is underpaid. Given a fee and a time, the shortfall is the fewest
+  cents that make up the difference, and given two totals, the effort is their ratio of time per word,
+  rounded up. Laying out the tables, wording the findings, filling the other cells and printing it all
+  are only tested.
 - **Unfinished sentences.** They're exactly those with a part whose status is unconfirmed or under
   repair. How events change a status is only tested.
 - **Refusals.** Once its JSON has been read, a quote is refused exactly when it repeats an id or a
@@ -126,6 +159,21 @@ nothing is refused.
   whatever you merge, you can split it again after the words that were on the left. After a refusal, no
   figures are printed. Reading the JSON, and that no line of the log is skipped, are only tested. So
   are the places in the text that say which segments are neighbors.
+- **Switching between jobs.** At any moment, time passes in at most one job, and no event adds time by
+  itself, so no second is counted twice. A visit, an edit or a confirmation stops the time in every
+  other job, and no other event does. Event by event, a job never has more time than it would alone, and
+  the difference is recorded for the last note. Nothing is cut from a job that's pooled alone. Events
+  are taken in order of time. That each is taken once, their order at a tie, and adding up the notes are
+  only tested.
+- **Pooled bands.** Each band's words, time and fee are those of all the jobs' finished sentences that
+  were quoted in it, at each job's own word rate. With `Unfinished`, the bands have every job's words
+  and every counted second once, and those add up to `All jobs`. The verdicts and findings follow the
+  rules above, against your `--hourly` or else the pooled bands that pay 100%. The table of jobs, the
+  rows' names and order, the effort, the fees of `Unfinished` and of an `All jobs` that follows it, and
+  the count of jobs that ends a finding are only tested.
+- **Refused pools.** Once their files have been accepted, jobs clash exactly when they differ in
+  currency, two are the same job, or their total price is too large, and then no figures are printed.
+  Which folders the message names is only tested.
 
 ### Tested
 - Times, stages, segments and each sentence's history are compared with a word-by-word model, on
@@ -133,11 +181,15 @@ nothing is refused.
   and merges that keep either id. No claim is about the history's text.
 - In those sessions, logging a visit straight after a split or merge, to the segment that you go on to
   work in, changes no figure unless it interrupts a long pause.
-- Both tables and the findings are compared with a second model, on generated jobs. Taking a job's
-  unfinished sentences out of its quote changes no band's row, and no finding.
+- Up to three such sessions that overlap are pooled, and compared with the same model. No second is in
+  two of them, and each job's time and the time that it lost add up to its time alone.
+- The tables and the findings are compared with a second model, on generated jobs and pools. Taking the
+  unfinished sentences out of the quotes changes no band's row, and no finding. A job that's pooled
+  alone has its report's figures and verdicts.
 - Similarities with any number of decimal places are generated, and read back from the history.
 - The notes under the report, the options, the messages and the exit codes have example tests.
-- Both commands are run on a job of 750,000 events, and `report` on the first half of its log too.
+- `report` and `history` are run on a job of 750,000 events, and `report` on the first half of its log
+  too. `pool` is run on two such jobs, and on 2,000 small ones.
 
 ### Checked at run time
 The ranges of the numbers in a file or an option are checked as it's read. The proofs are about runs
