@@ -1,14 +1,15 @@
 # Notes
 
 ## Open questions
-- **Should a backup from before she started count as the same job?** Its log is empty and the real one
-  isn't, so by the owner's definition they're two jobs, and `pool` accepts both. The backup's words
-  then show again in `Unfinished` and `All jobs`. No verdict changes.
+- **Is the moment before a split or merge a glance?** If she arrives, splits the segment a second later
+  and works in one half, the history shows two visits, and the first is short and has no edit. It isn't
+  taken for a glance, since the split would then shorten her time, against rule 2. A glance is judged
+  from a logged `visit` to the next `visit` or `leave`.
 
 ## Rules that must always hold
 1. Splitting or merging never changes how many source words I translated.
 2. Splitting or merging never changes how long I worked, and each second that I worked is charged
-   to one sentence.
+   to one sentence. With `--glance`, a glance isn't work.
 3. An automatic copy earns no working time until I visit it.
 4. A sentence keeps the band that it was quoted in, whatever suggestions arrive later.
 5. I'm told that a band underpaid me exactly when its finished sentences earned less per hour than
@@ -19,6 +20,9 @@
    In a pool, that's every job's words and every second that's counted.
 9. In a pool, no second is counted twice, however the logs overlap.
 10. Pooling never adds time to a job. One that's pooled alone has its report's figures and verdicts.
+11. Without `--glance`, no visit is a glance, however short it is.
+12. `--glance` never adds time to a sentence. It changes no words or fee, nor which sentences are
+    finished.
 
 ## Other rules
 - The quote and the log have the program's own formats, so an editor's export has to be converted.
@@ -72,3 +76,10 @@
 - A pool reads its folders in order, and a bad file is reported before any clash between jobs.
 - A pool is refused if its jobs' full prices add up to over about 92 billion.
 - `pool` can't read a quote or a log that's a link leading out of its folder. The folder may be a link.
+- A glance is measured as a pause is, with each of its two times cut to a whole second. So one from
+  0.0 to 2.9 lasts two seconds.
+- Splits, merges, copies and suggestions during a glance leave it a glance, and so does any action in
+  another job. A glance at a merged segment is one glance, and isn't in the note on shared time.
+- The part of a glance that's over the idle limit stays in the note on long pauses.
+- If another job cuts a glance short, the note on glances has the part before the cut. The rest is in no
+  note, since a separate report wouldn't have counted it either.
