@@ -82,7 +82,9 @@ When you switch between open jobs, no second is counted twice:
 A bad file stops the run as it would stop `report`. The exit code is also 1 for jobs in different
 currencies, a total price that would be too large for one job, or one job given twice, even as an
 earlier backup. Two jobs are the same if their quotes list the same ids and words in the same order,
-and their logs start at the same instant or are both empty.
+and their logs start at the same instant or are both empty. So a backup whose log is still empty is a
+separate job from the one that you went on to work in. Its words show again in `Unfinished` and
+`All jobs`, but no verdict changes.
 
 ## The quote
 A JSON file like [sample/quote.json](sample/quote.json), with the `currency`, the full `word_rate`,
