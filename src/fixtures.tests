@@ -5,6 +5,7 @@ import ./events { Action, AutoCopy, Event, InSegment, Merge, Split, Suggestion }
 import ./ledger { Ledger, Work }
 import ./quote { Percent, Quote, Rate }
 import ./similarity { Similarity }
+import ./stopwatch { Seconds }
 
 // Returns a quote file in euros. The bands have these names and percentages. The sentences have
 // these words and bands, and their ids count from "1".
@@ -65,8 +66,8 @@ pub fn log_file(date: Str, log: Str) -> Text {
 }
 
 // Replays events in shorthand.
-pub fn work_of(job: Quote, log: Str, idle_limit: Int = 300) -> Work {
-  var ledger = Ledger.new(job, idle_limit)
+pub fn work_of(job: Quote, log: Str, idle_limit: Int = 300, glance_limit: Seconds? = none) -> Work {
+  var ledger = Ledger.new(job, idle_limit, glance_limit)
   for event in events_of(log) { ledger.apply(event) }
   ledger.finish()
 }

@@ -2,7 +2,7 @@
 import ./document { Document, Segment, Status, can_merge, can_split, is_unfinished, words_in }
 import ./events { Action, AutoCopy, Event, InvalidEvent }
 import ./quote { Quote, quoted_words }
-import ./stopwatch { Seconds, Stopwatch }
+import ./stopwatch { Glances, Seconds, Stopwatch }
 import ./visits { Charge, Reshaping, Visit, holds, seconds_of }
 
 pub type Ledger {
@@ -30,6 +30,7 @@ pub data Work {
   charges: List<Charge>,
   idle: Seconds,
   lost: Seconds,  // what was left out because she had moved to another job
+  glances: Glances,
   unvisited_actions: Int,
   unfinished: Set<Size>,  // sentences with words that are still unconfirmed or under repair
 }
@@ -80,14 +81,14 @@ pub fn after_observing(take stopwatch: Stopwatch, event: Event) -> Stopwatch {
   stopwatch
 }
 
-pub fn Ledger.new(quote: Quote, idle_limit: Seconds) -> Ledger {
+pub fn Ledger.new(quote: Quote, idle_limit: Seconds, glance_limit: Seconds? = none) -> Ledger {
   claim result.charges.is_empty() and result.visit is none
   claim result.stopwatch.idle_limit == idle_limit
   claim every sentence: Int {
     words_in(result.document.segments, sentence) == quoted_words(quote, sentence)
   }
 
-  Ledger { document: Document.new(quote), stopwatch: Stopwatch.new(idle_limit) }
+  Ledger { document: Document.new(quote), stopwatch: Stopwatch.new(idle_limit, glance_limit) }
 }
 
 table after_edit(status: Status) -> Status {
@@ -100,7 +101,7 @@ fn Ledger.visit_to(self, id: Str, at: Moment) -> Visit {
   Visit { event_number: @event_count, at, id, segment: @document.segment(id) }
 }
 
-// Charges any visit that's under way, and puts `next` in its place.
+// Charges any visit that's under way, unless it was a glance, and puts `next` in its place.
 fn Ledger.move(edit self, event: Event, take next: Visit?) {
   proved require if next is some(visit) {
     event.action is :visit(_) and visit.seconds == 0
@@ -108,8 +109,9 @@ fn Ledger.move(edit self, event: Event, take next: Visit?) {
     event.action is :leave
   }
 
+  is_glance = @stopwatch.is_glance_ended_by(event)
   seconds = @stopwatch.observe(event)
-  if edit @visit is some(ended) {
+  if not is_glance and edit @visit is some(ended) {
     ended.seconds += seconds
     @charges.append(ended.charges())
   }
@@ -297,6 +299,7 @@ pub fn Ledger.finish(self) -> Work {
     charges: if @visit is some(visit) { @charges + visit.charges() } else { @charges },
     idle: @stopwatch.idle,
     lost: @stopwatch.lost,
+    glances: @stopwatch.glances,
     unvisited_actions: @unvisited_actions,
     unfinished: @document.unfinished_sentences(),
   }

@@ -1,12 +1,13 @@
 import ./fixtures { quote_of, work_of }
 
-fn replay(log: Str) -> Work {
-  work_of(quote_of([(10, "new"), (30, "fuzzy"), (10, "fuzzy")]), log)
+fn replay(log: Str, glance_limit: Seconds? = none) -> Work {
+  work_of(quote_of([(10, "new"), (30, "fuzzy"), (10, "fuzzy")]), log, glance_limit: glance_limit)
 }
 
 // Lists each charge as its sentence's id, its stage and its seconds.
-fn charged(log: Str) -> Text {
-  replay(log).charges.map(each => "{each.sentence + 1} {each.stage} {each.seconds}").join(", ")
+fn charged(log: Str, glance_limit: Seconds? = none) -> Text {
+  charges = replay(log, glance_limit).charges
+  charges.map(each => "{each.sentence + 1} {each.stage} {each.seconds}").join(", ")
 }
 
 test "work is drafting until it's confirmed, and review on later visits" {
@@ -80,4 +81,32 @@ test "a copy is unfinished only while it's under repair" {
   expect replay("{copied}, 1 visit 3, 5 leave").unfinished.is_empty()
   expect replay("{copied}, 1 visit 3, 5 edit 3").unfinished == Set.of([Size(2)])
   expect replay("{copied}, 1 visit 3, 5 edit 3, 6 confirm 3, 7 edit 3").unfinished.is_empty()
+}
+
+test "a glance ends the visit before it, and its time goes to no sentence" {
+  log = "0 visit 1, 10 visit 2, 12 visit 3, 15 leave"
+  expect charged(log, glance_limit: 2) == "1 drafting 10, 3 drafting 3"
+  expect replay(log, glance_limit: 2).glances == Glances { count: 1, seconds: 2 }
+}
+
+test "an edit or a confirmation anywhere in the job makes a short visit work" {
+  log = "0 visit 1, 0 {each("edit", "confirm")} {each(1, 2)}, 1 leave"
+  expect charged(log, glance_limit: 2) == "1 drafting 1"
+}
+
+test "no other event does, and a glance at a merged segment is one glance" {
+  action = each("suggest m", "copy 3 m", "split m 5 a b", "merge m 3 n")
+  work = replay("0 merge 1 2 m, 0 visit m, 1 {action}, 2 leave", glance_limit: 2)
+  expect work.charges.is_empty() and work.glances == Glances { count: 1, seconds: 2 }
+}
+
+test "a visit that's open when the log ends isn't a glance" {
+  expect charged("0 visit 1, 1 suggest 1", glance_limit: 2) == "1 drafting 0"
+}
+
+test "a split or a merge doesn't make a glance of the moment before it" {
+  expect charged("0 visit 2, 1 split 2 12 a b, 50 edit a, 60 leave", glance_limit: 2)
+    == "2 drafting 1, 2 drafting 59"
+  expect charged("0 visit 1, 1 merge 1 2 m, 41 confirm m", glance_limit: 2)
+    == "1 drafting 1, 1 drafting 10, 2 drafting 30"
 }

@@ -3,13 +3,24 @@ import ./events { Action, Event }
 
 pub type Seconds = Int where it >= 0
 
+// The visits that she only stepped past, and the time that they would otherwise have counted.
+pub data Glances { count: Int = 0, seconds: Seconds = 0 }
+
+pub fn Glances.add(edit self, more: Glances) {
+  @count += more.count
+  @seconds += more.seconds
+}
+
 pub type Stopwatch {
   pub readonly idle_limit: Seconds,  // the most that one pause between her actions can count for
+  pub readonly glance_limit: Seconds?,  // the longest that a glance lasts, if any are left out
   pub readonly last_action: Moment? = none,  // none while she's in no segment
+  pub readonly has_just_arrived: Bool = false,  // her last action was a visit
   pub readonly worked: Seconds = 0,
   pub readonly idle: Seconds = 0,       // the parts of pauses that were over the limit
   pub readonly cut_at: Moment? = none,  // when she moved to another job, if not back since
   pub readonly lost: Seconds = 0,       // what would have counted if no pause had been cut short
+  pub readonly glances: Glances = Glances {},
 }
 
 pub spec fn is_running(stopwatch: Stopwatch) -> Bool {
@@ -28,11 +39,11 @@ pub spec fn earned_by(stopwatch: Stopwatch, now: Moment) -> Int {
   stopwatch.worked + min(pause, stopwatch.idle_limit)
 }
 
-pub fn Stopwatch.new(idle_limit: Seconds) -> Stopwatch {
+pub fn Stopwatch.new(idle_limit: Seconds, glance_limit: Seconds? = none) -> Stopwatch {
   claim result.worked == 0 and result.last_action is none and result.idle_limit == idle_limit
   claim result.cut_at is none and result.lost == 0
 
-  Stopwatch { idle_limit }
+  Stopwatch { idle_limit, glance_limit }
 }
 
 // Splits and merges aren't timed actions. If they were, one in a long pause would restart the
@@ -55,6 +66,16 @@ pub fn Stopwatch.pause_so_far(self, now: Moment) -> Seconds {
 
 spec fn seconds_since(start: Moment?, end: Moment) -> Int {
   end.seconds() - (start else end).seconds()
+}
+
+// Says whether this event ends a visit that was only a glance. With no edit or confirmation in it,
+// a glance is a single pause. It's measured in full, whatever the idle limit or a cut leaves of it.
+pub fn Stopwatch.is_glance_ended_by(self, event: Event) -> Bool {
+  limit = @glance_limit else return false
+  arrival = @last_action else return false
+  @has_just_arrived
+    and event.action is :visit(_) | :leave
+    and event.at.seconds() - arrival.seconds() <= limit
 }
 
 // Returns the seconds that this event shows her to have worked since her last action. Events have
@@ -86,6 +107,8 @@ pub fn Stopwatch.observe(edit self, event: Event) -> Seconds {
   }
 
   if not is_timed(event.action) { return 0 }
+  is_glance = @is_glance_ended_by(event)
+  @has_just_arrived = event.action is :visit(_)
   end = @cut_at.take() else event.at
   previous = @last_action else {
     if event.action is :visit(_) { @last_action = event.at }
@@ -95,9 +118,16 @@ pub fn Stopwatch.observe(edit self, event: Event) -> Seconds {
   // Each time is cut to a whole second, and not each pause, so that no fractions are lost.
   pause: Seconds = end.seconds() - previous.seconds()
   counted = min(pause, @idle_limit)
-  @worked += counted
   @idle += pause - counted
-  @lost += min(event.at.seconds() - previous.seconds(), @idle_limit) - counted
   @last_action = if event.action is :leave { none } else { event.at }
+
+  // Nothing is lost by cutting a glance short, since it wouldn't have counted anyway.
+  if is_glance {
+    @glances.add(Glances { count: 1, seconds: counted })
+    return 0
+  }
+
+  @worked += counted
+  @lost += min(event.at.seconds() - previous.seconds(), @idle_limit) - counted
   counted
 }

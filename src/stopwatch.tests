@@ -45,3 +45,28 @@ test "a pause ends at its first cut, and the limit applies to what remains" {
   expect cut_short_at([20, 50]) == (20, 0, 40)
   expect cut_short_at([70]) == (60, 10, 0)
 }
+
+// Returns the seconds worked, and the glances of up to two seconds.
+fn with_glances(actions: [(Int, Action)]) -> (Int, Glances) {
+  var stopwatch = Stopwatch.new(60, glance_limit: 2)
+  for (ms, action) in actions {
+    _ = stopwatch.observe(Event { at: Moment.from_ms(ms), action })
+  }
+
+  (stopwatch.worked, stopwatch.glances)
+}
+
+test "a glance is measured between whole seconds, and a longer visit counts in full" {
+  end = each(visit, :leave)
+  expect with_glances([(0, visit), (2_900, end)]) == (0, Glances { count: 1, seconds: 2 })
+  expect with_glances([(900, visit), (3_000, end)]) == (3, Glances {})
+}
+
+test "a short pause before or after an edit isn't a glance" {
+  expect with_glances([(0, visit), (1_000, edit_text), (2_000, :leave)]) == (2, Glances {})
+}
+
+test "there's no glance while she's in no segment" {
+  expect with_glances([(0, :leave), (0, visit), (0, :leave), (1_000, :leave), (1_000, visit)])
+    == (0, Glances { count: 1, seconds: 0 })
+}
