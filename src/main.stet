@@ -34,19 +34,21 @@ type Command =
 // Each holds a job's quote.json and log.jsonl.
 type FolderNames = List<cli.File> where it.size > 0
 
-type IdleLimit = Duration
+type TimeLimit = Duration
   where it >= 1s and it == Duration.from_seconds(it.seconds()), "must be whole seconds, from 1s up"
 
-const default_idle: IdleLimit = 5m
+const default_idle: TimeLimit = 5m
 
 data ReportOptions {
   hourly: HourlyRate?,  // judge against this rate, and not what the full-rate sentences earned
-  idle: IdleLimit = default_idle,  // the most that one pause counts for
+  idle: TimeLimit = default_idle,  // the most that one pause counts for
+  glance: TimeLimit?,  // leave out visits up to this long with no edit or confirmation
 }
 
 data HistoryOptions {
   sentence: Text?,                 // show only this sentence
-  idle: IdleLimit = default_idle,  // the most that one pause counts for
+  idle: TimeLimit = default_idle,  // the most that one pause counts for
+  glance: TimeLimit?,              // leave out visits up to this long with no edit or confirmation
 }
 
 Command is cli.Cli
@@ -70,7 +72,13 @@ fn read_quote(name: Str, path: Path) -> Quote {
 }
 
 // Calls `after_each` with every event, once the ledger has applied it.
-fn replay(job: Quote, log: LogFile, idle: IdleLimit, after_each: fn(Ledger, Event)) -> Work {
+fn replay(
+  job: Quote,
+  log: LogFile,
+  idle: TimeLimit,
+  glance: TimeLimit?,
+  after_each: fn(Ledger, Event),
+) -> Work {
   // At the end of any log, the editor holds exactly the words that were quoted.
   claim before Ledger.finish(last) {
     every sentence: Int {
@@ -83,7 +91,7 @@ fn replay(job: Quote, log: LogFile, idle: IdleLimit, after_each: fn(Ledger, Even
   // A log that's replayed alone has no pause cut short.
   claim before Ledger.apply(ledger, _) { ledger.stopwatch.cut_at is none }
 
-  var ledger = Ledger.new(job, idle.seconds()), line_number = 0
+  var ledger = Ledger.new(job, idle.seconds(), glance?.seconds()), line_number = 0
   io.reader_or_stdin(log.path).each_line(line => {
     line_number += 1
     if line.trim().is_empty() { return }
@@ -104,15 +112,20 @@ fn replay(job: Quote, log: LogFile, idle: IdleLimit, after_each: fn(Ledger, Even
 }
 
 fn report_text(job: Quote, log: LogFile, options: ReportOptions) -> Text {
-  claim before Ledger.new(_, idle_limit) { idle_limit == options.idle.seconds() }
+  claim before Ledger.new(_, idle_limit, glance_limit) {
+    idle_limit == options.idle.seconds() and glance_limit == options.glance?.seconds()
+  }
+
   claim before report.render(_, _, hourly) { hourly == options.hourly }
 
-  work = replay(job, log, options.idle, (_, _) => {})
+  work = replay(job, log, options.idle, options.glance, (_, _) => {})
   report.render(job, work, options.hourly) catch pay.TooLarge(_) { fail huge_shortfall }
 }
 
 fn history_text(job: Quote, log: LogFile, options: HistoryOptions) -> Text {
-  claim before Ledger.new(_, idle_limit) { idle_limit == options.idle.seconds() }
+  claim before Ledger.new(_, idle_limit, glance_limit) {
+    idle_limit == options.idle.seconds() and glance_limit == options.glance?.seconds()
+  }
 
   var wanted = List<Size>()
   for at, sentence in job.sentences {
@@ -124,24 +137,33 @@ fn history_text(job: Quote, log: LogFile, options: HistoryOptions) -> Text {
   }
 
   var recorded = History.new(job)
-  work = replay(job, log, options.idle, (ledger, event) => recorded.record(ledger, event))
+  work = replay(
+    job,
+    log,
+    options.idle,
+    options.glance,
+    (ledger, event) => recorded.record(ledger, event),
+  )
   recorded.render(job, work, wanted)
 }
 
 // The log is replayed alone, so that it's refused just as `report` would refuse it.
-fn read_folder(folder: cli.File, idle: IdleLimit) -> Folder {
+fn read_folder(folder: cli.File, idle: TimeLimit) -> Folder {
   name = folder.text()
   job = read_quote("{name}/quote.json", "{folder.path()}/quote.json")
   log = LogFile { name: "{name}/log.jsonl", path: "{folder.path()}/log.jsonl" }
   var logged = List<Event>()
-  _ = replay(job, log, idle, (_, event) => logged.push(event))
+  _ = replay(job, log, idle, none, (_, event) => logged.push(event))
   Folder { name, quote: job, events: logged }
 }
 
 fn pool_text(names: FolderNames, options: ReportOptions) -> Text {
-  claim before switching.replay(_, idle_limit) { idle_limit == options.idle.seconds() }
+  claim before switching.replay(_, idle_limit, glance_limit) {
+    idle_limit == options.idle.seconds() and glance_limit == options.glance?.seconds()
+  }
+
   claim if succeeds { quote.parse returned _ and has_no_refusal() }
-  claim before switching.replay(pooled, _) {
+  claim before switching.replay(pooled, _, _) {
     pooled.size == names.size
       and last folders.check(checked) returned _
       and identical(checked, pooled)
@@ -154,7 +176,7 @@ fn pool_text(names: FolderNames, options: ReportOptions) -> Text {
 
   folders.check(given) catch clash { fail Failure { exit_code: 1, message: clash.reason } }
 
-  jobs = switching.replay(given, options.idle.seconds())
+  jobs = switching.replay(given, options.idle.seconds(), options.glance?.seconds())
   pool_report.render(jobs, options.hourly) catch pay.TooLarge(_) { fail huge_shortfall }
 }
 

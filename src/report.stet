@@ -4,7 +4,7 @@ import ./display { clock, number_table, percent_text, rate_text }
 import ./ledger { Work }
 import ./pay { Benchmark, HourlyRate, earns_less, is_benchmark, is_needed }
 import ./quote { Band, Percent, Quote }
-import ./stopwatch { Seconds }
+import ./stopwatch { Glances, Seconds }
 import ./tally {
   Progress, Tally, all_seconds, all_words, are_band_tallies, at_full_rate, band_fee, band_seconds,
   band_words, seconds_in,
@@ -184,6 +184,7 @@ pub data Caveats {
   unfinished: Int = 0,
   estimated: Seconds = 0,
   idle: Seconds = 0,
+  glances: Glances = Glances {},
   unvisited_actions: Int = 0,
   lost: Seconds = 0,
 }
@@ -192,6 +193,7 @@ pub fn Caveats.add(edit self, work: Work) {
   @unfinished += work.unfinished.size
   @estimated += work.charges.sum(charge => if charge.is_estimate { charge.seconds } else { 0 })
   @idle += work.idle
+  @glances.add(work.glances)
   @unvisited_actions += work.unvisited_actions
   @lost += work.lost
 }
@@ -209,6 +211,11 @@ pub fn Caveats.notes(self) -> Text {
 
   if @idle > 0 {
     text.add("Note: {clock(@idle)} of long pauses was left out.\n")
+  }
+
+  if @glances.count > 0 {
+    glances = @glances.count.with_noun("glance")
+    text.add("Note: {clock(@glances.seconds)} in {glances} was left out.\n")
   }
 
   if @unvisited_actions > 0 {

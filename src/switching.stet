@@ -118,7 +118,7 @@ spec fn all_happen_between(folders: [Folder], start: Moment, end: Moment) -> Boo
   }
 }
 
-pub fn replay(folders: [Folder], idle_limit: Seconds) -> List<Job> {
+pub fn replay(folders: [Folder], idle_limit: Seconds, glance_limit: Seconds? = none) -> List<Job> {
   claim result.size == folders.size
   claim every at, job in result {
     job.folder == folders[at].name and job.quote == folders[at].quote
@@ -132,14 +132,16 @@ pub fn replay(folders: [Folder], idle_limit: Seconds) -> List<Job> {
     }
   }
 
-  claim before Ledger.new(_, limit) { limit == idle_limit }
+  claim before Ledger.new(_, idle, glance) { idle == idle_limit and glance == glance_limit }
   claim if succeeds { Ledger.apply never failed }
 
   // Nothing is cut from a job that's pooled alone.
   claim if folders.size == 1 { Ledger.cut_short never called }
 
   var ledgers = List<Ledger>()
-  for folder in folders { ledgers.push(Ledger.new(folder.quote, idle_limit)) }
+  for folder in folders {
+    ledgers.push(Ledger.new(folder.quote, idle_limit, glance_limit))
+  }
 
   var desk = Desk { ledgers }
   places = in_order_of_time(folders)

@@ -47,3 +47,11 @@ test "a merge gets only the part of a pause between it and her move to another j
   expect charged(["0 visit 1, 10 merge 1 2 m, 100 edit m", other])[0] == "1: 10, 1: 10, 2: 30"
   expect charged(["0 visit 1, 80 merge 1 2 m, 100 edit m", other])[0] == "1: 50, 1: 0, 2: 0"
 }
+
+test "a cut doesn't make a glance, and takes nothing from one that would have counted alone" {
+  logs = ["0 visit 1, 5 visit 2, 30 leave", "3 visit 1, 3 edit 1, 6 edit 1"]
+  work = replay(logs.map(log => folder_of(log)), 300, glance_limit: 5)[0].work
+  expect work.charges.map(each => (Int(each.sentence), Int(each.seconds))) == [(1, 1)]
+  expect work.glances.count == 1 and work.glances.seconds == 3
+  expect work.lost == 24
+}
