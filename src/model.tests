@@ -6,6 +6,7 @@ import ./folders { Folder }
 import ./history { History }
 import ./ledger { Ledger, Work }
 import ./quote { Quote }
+import ./stopwatch { Seconds }
 import ./switching
 import ./visits { Stage }
 
@@ -14,6 +15,10 @@ const idle_limit = 20
 type WordCount = Int where 0 <= it <= 4
 type Position = Int where 0 <= it < 16
 type Wait = Int where 0 <= it <= 30
+
+// It may be either side of the idle limit.
+type GlanceLimit = Int where 1 <= it <= 40
+
 type Kind = visit | leave | edit_text | confirm | suggest | auto_copy | split | merge
 
 // Which side of a split or a merge keeps its id.
@@ -47,6 +52,7 @@ data Stay {
   line: Int,
   ticks: List<Int> = [],
   has_edited: Bool = false,
+  has_worked: Bool = false,  // she has edited or confirmed something, anywhere in the job
 }
 
 // Something that happened, and how the history of each sentence that it touched should put it.
@@ -58,12 +64,14 @@ data Elsewhere { at: Int, is_later_job: Bool }
 data Model {
   words: List<Word>,
   elsewhere: List<Elsewhere>,
+  glance_limit: Seconds?,
   now: Int = 0,
   last_action: Int = 0,
   stay: Stay? = none,
   seconds: Map<(Int, Stage), Int> = Map(),
   ticks: List<Int> = [],  // the time of each second that counted, in any stay
   idle: Int = 0,
+  glances: List<List<Int>> = [],  // the time of each second that each would have counted
   unvisited_actions: Int = 0,
   lines: List<Line> = [],
   log: List<Text> = [],
@@ -138,6 +146,17 @@ fn Model.end_stay(edit self) {
   }
 }
 
+// Forgets the stay that a logged `visit` or `leave` is about to end, if it was only a glance.
+fn Model.drop_glance(edit self) {
+  stay = copy @stay else return
+  limit = @glance_limit else return
+  if stay.has_worked or @now - @lines[stay.line].at > limit { return }
+
+  @glances.push(stay.ticks)
+  @lines[stay.line].texts = Map()
+  @stay = none
+}
+
 fn Model.begin_stay(edit self, positions: [Int]) {
   @end_stay()
   @stay = Stay { positions, before: positions.map(at => @words[at]), line: @lines.size }
@@ -154,12 +173,13 @@ fn Model.begin_unlogged_stay(edit self, positions: [Int]) {
 
   line = @lines.remove(@lines.size - 1)
   @lines.insert(made_by.lines, Line { ..line, at: made_by.at })
-  @stay = @stay.map(begun => Stay { ..begun, line: made_by.lines, ticks: since })
+  @stay = @stay.map(begun => Stay { ..begun, line: made_by.lines, ticks: since, has_worked: true })
   @log_with_every_visit.insert(made_by.events, "{made_by.at} visit {segment}")
 }
 
 fn Model.work_in(edit self, positions: [Int], is_edit: Bool) {
   @act()
+  if edit @stay is some(stay) { stay.has_worked = true }
   visited = @stay?.positions else List<Int>()
   if not positions.any(at => visited.has(at)) {
     @unvisited_actions += 1
@@ -192,11 +212,13 @@ fn Model.take_step(edit self, step: Step, fresh: Str) -> Text? {
   match step.kind {
     :visit => {
       @act()
+      @drop_glance()
       @begin_stay(positions)
       "visit {id}"
     }
     :leave => {
       @act()
+      @drop_glance()
       @end_stay()
       "leave"
     }
@@ -287,15 +309,19 @@ data Played { model: Model, job: Quote, ledger: Ledger, history: History }
 
 // Takes the session's steps in the model and in the program. Only the model is told of
 // `elsewhere`.
-fn play(session: Session, elsewhere: List<Elsewhere> = []) -> Played {
-  var model = Model { words: [], elsewhere }
+fn play(
+  session: Session,
+  glance_limit: Seconds? = none,
+  elsewhere: List<Elsewhere> = [],
+) -> Played {
+  var model = Model { words: [], elsewhere, glance_limit }
   for sentence, count in session.sentences {
     word = Word { sentence, segment: "{sentence + 1}", is_blank: count == 0 }
     model.words.grow_by(max(count, 1), word)
   }
 
   job = quote_of(session.sentences.map(count => (Int(count), "new")))
-  var ledger = Ledger.new(job, idle_limit), history = History.new(job)
+  var ledger = Ledger.new(job, idle_limit, glance_limit), history = History.new(job)
   for at, step in session.steps {
     action = model.take_step(step, "s{at}") else continue
     shorthand = "{model.now} {action}"
@@ -318,13 +344,15 @@ fn expect_work_of(model: Model, work: Work) {
 
   expect seconds == model.seconds
   expect work.idle == model.idle
+  expect work.glances.count == model.glances.size
+  expect work.glances.seconds == model.glances.sum(ticks => ticks.size)
   expect work.unvisited_actions == model.unvisited_actions
   unfinished = model.words.filter(word => word.is_unfinished())
   expect work.unfinished == Set.of(unfinished.map(word => Size(word.sentence)))
 }
 
-fn expect_same_work(session: Session) {
-  Played { model, ledger, .. } = play(session)
+fn expect_same_work(session: Session, glance_limit: Seconds? = none) {
+  Played { model, ledger, .. } = play(session, glance_limit)
   expect_work_of(model, ledger.finish())
 }
 
@@ -344,21 +372,24 @@ fn expect_same_segments(session: Session) {
   }
 }
 
-fn expect_same_history(session: Session) {
-  Played { model, job, ledger, history } = play(session)
+fn expect_same_history(session: Session, glance_limit: Seconds? = none) {
+  Played { model, job, ledger, history } = play(session, glance_limit)
   for sentence in 0..job.sentences.size {
     lines = history.render(job, ledger.finish(), [sentence]).lines()
     expect lines[1..].map(line => line.words().list().join(" ")) == model.story(sentence)
   }
 }
 
-fn expect_same_time_without_reshaping(session: Session) {
+fn expect_same_time_without_reshaping(session: Session, glance_limit: Seconds? = none) {
   steps = session.steps.map(step => {
     if step.kind is :split | :merge { Step { ..step, kind: :suggest } } else { step }
   })
 
-  expect play(session).ledger.finish().charges.sum(charge => charge.seconds)
-    == play(Session { ..session, steps }).ledger.finish().charges.sum(charge => charge.seconds)
+  totals = [session, Session { ..session, steps }].map(each => {
+    play(each, glance_limit).ledger.finish().charges.sum(charge => charge.seconds)
+  })
+
+  expect totals[0] == totals[1]
 }
 
 // A logged visit would interrupt a long pause, so here no pause is too long.
@@ -413,6 +444,33 @@ test "long sessions match the model too" (seed: u64) {
   expect_same_charges_with_every_visit_logged(session)
 }
 
+// Leaving out glances takes away whole charges, whose time is in the note, and changes no others.
+fn expect_only_glances_left_out(all: Work, kept: Work) {
+  visits = Set.of(kept.charges.map(charge => charge.event_number))
+  expect kept.charges == all.charges.filter(charge => visits.has(charge.event_number))
+  expect kept.charges.sum(charge => charge.seconds) + kept.glances.seconds
+    == all.charges.sum(charge => charge.seconds)
+  expect Set.of(all.charges.map(charge => charge.event_number)).size
+    == visits.size + kept.glances.count
+  expect kept.unfinished == all.unfinished
+  expect kept.idle == all.idle and kept.unvisited_actions == all.unvisited_actions
+}
+
+fn expect_same_with_glances(session: Session, limit: GlanceLimit) {
+  expect_same_work(session, limit)
+  expect_same_history(session, limit)
+  expect_same_time_without_reshaping(session, limit)
+  expect_only_glances_left_out(play(session).ledger.finish(), play(session, limit).ledger.finish())
+}
+
+test "glances are left out as the model leaves them out" (session: Session, limit: GlanceLimit) {
+  expect_same_with_glances(session, limit)
+}
+
+test "and so they are from long sessions" (seed: u64, limit: GlanceLimit) {
+  expect_same_with_glances(long_session(seed), limit)
+}
+
 // Returns the actions that can cut a pause in one job short, given all the jobs' logs.
 fn others_of(job: Int, folders: [Folder]) -> List<Elsewhere> {
   var found = List<Elsewhere>()
@@ -428,17 +486,19 @@ fn others_of(job: Int, folders: [Folder]) -> List<Elsewhere> {
 }
 
 // All the sessions start together, so their logs overlap.
-fn expect_same_pooled_work(sessions: [Session]) {
-  alone = sessions.map(session => play(session))
+fn expect_same_pooled_work(sessions: [Session], glance_limit: Seconds? = none) {
+  alone = sessions.map(session => play(session, glance_limit))
   folders = alone.map(played => {
     Folder { name: "job", quote: played.job, events: events_of(played.model.log.join(",")) }
   })
 
   var ticks = List<Int>()
-  for at, job in switching.replay(folders, idle_limit) {
-    model = play(sessions[at], others_of(at, folders)).model
+  with_glances = switching.replay(folders, idle_limit)
+  for at, job in switching.replay(folders, idle_limit, glance_limit) {
+    model = play(sessions[at], glance_limit, others_of(at, folders)).model
     expect_work_of(model, job.work)
-    ticks += model.ticks
+    expect_only_glances_left_out(with_glances[at].work, job.work)
+    ticks += model.ticks + model.glances.join([])
 
     // Pooling adds no time to a job, and the last note has all that it takes away.
     separate = alone[at].ledger.finish()
@@ -458,7 +518,7 @@ test "jobs that are open at once match the model, and share no second" (sessions
 }
 
 // With waits in tens of seconds, many actions tie.
-test "so do long ones, pooled alone or with others" (seeds: [u64; 3], has_ties: Bool) {
+fn long_sessions(seeds: [u64], has_ties: Bool) -> List<Session> {
   var sessions = seeds.map(seed => long_session(seed))
   if has_ties {
     for edit session in sessions {
@@ -466,5 +526,15 @@ test "so do long ones, pooled alone or with others" (seeds: [u64; 3], has_ties: 
     }
   }
 
+  sessions
+}
+
+test "so do long ones, pooled alone or with others" (seeds: [u64; 3], has_ties: Bool) {
+  sessions = long_sessions(seeds, has_ties)
   for count in 1..=3 { expect_same_pooled_work(sessions[..count]) }
+}
+
+test "so do pools that leave out glances" (seeds: [u64; 3], has_ties: Bool, limit: GlanceLimit) {
+  sessions = long_sessions(seeds, has_ties)
+  for count in 1..=3 { expect_same_pooled_work(sessions[..count], limit) }
 }
