@@ -2,7 +2,7 @@
 import ./document { Document, Segment, Status, can_merge, can_split, is_unfinished, words_in }
 import ./events { Action, AutoCopy, Event, InvalidEvent }
 import ./quote { Quote, quoted_words }
-import ./stopwatch { Glances, Seconds, Stopwatch }
+import ./stopwatch { Glances, Seconds, Stopwatch, ends_glance }
 import ./visits { Charge, Reshaping, Visit, holds, seconds_of }
 
 pub type Ledger {
@@ -17,6 +17,7 @@ pub type Ledger {
   // Each second that she worked is charged once, or will be when the visit ends.
   claim @charges.sum(charge => charge.seconds) + (@visit?.seconds else 0) == @stopwatch.worked
   claim (@visit is none) == (@stopwatch.last_action is none)
+  claim if @stopwatch.has_just_arrived { (@visit?.seconds else 0) == 0 }
 
   // No event changes how many of a sentence's words are in the editor.
   claim every method {
@@ -84,6 +85,7 @@ pub fn after_observing(take stopwatch: Stopwatch, event: Event) -> Stopwatch {
 pub fn Ledger.new(quote: Quote, idle_limit: Seconds, glance_limit: Seconds? = none) -> Ledger {
   claim result.charges.is_empty() and result.visit is none
   claim result.stopwatch.idle_limit == idle_limit
+  claim result.stopwatch == Stopwatch.new(idle_limit, glance_limit)
   claim every sentence: Int {
     words_in(result.document.segments, sentence) == quoted_words(quote, sentence)
   }
@@ -198,6 +200,13 @@ pub fn Ledger.apply(edit self, event: Event) {
   // Nothing is charged but the visit that was under way, and that's shared by word count.
   claim @charges == old @charges or is_visit_charged(@charges, old @charges, old @visit)
 
+  // A glance is charged to no sentence, and any other visit is charged when she moves on.
+  claim if ends_glance(event, old @stopwatch) {
+    @charges == old @charges
+  } else if succeeds and event.action is :visit(_) | :leave and old @visit is not none {
+    is_visit_charged(@charges, old @charges, old @visit)
+  }
+
   // A sentence earns time only while she's visiting it, and only her own action takes her there.
   claim every sentence: Int {
     if not is_visiting(old @visit, sentence) {
@@ -288,6 +297,7 @@ pub fn Ledger.finish(self) -> Work {
   }
 
   claim result.charges.sum(charge => charge.seconds) == @stopwatch.worked
+  claim result.glances == @stopwatch.glances
   claim result.charges == @charges or is_visit_charged(result.charges, @charges, @visit)
   claim every sentence: Int {
     if not is_visiting(@visit, sentence) {

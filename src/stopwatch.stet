@@ -33,15 +33,17 @@ pub spec fn is_as_of(stopwatch: Stopwatch, now: Moment) -> Bool {
   (stopwatch.last_action else end) <= end <= now
 }
 
-// The seconds worked by `now`, including what the pause that's under way will count for so far.
+// The seconds worked or spent in glances by `now`, including what the pause that's under way will
+// count for so far.
 pub spec fn earned_by(stopwatch: Stopwatch, now: Moment) -> Int {
   pause = seconds_since(stopwatch.last_action, stopwatch.cut_at else now)
-  stopwatch.worked + min(pause, stopwatch.idle_limit)
+  stopwatch.worked + stopwatch.glances.seconds + min(pause, stopwatch.idle_limit)
 }
 
 pub fn Stopwatch.new(idle_limit: Seconds, glance_limit: Seconds? = none) -> Stopwatch {
   claim result.worked == 0 and result.last_action is none and result.idle_limit == idle_limit
   claim result.cut_at is none and result.lost == 0
+  claim result.glance_limit == glance_limit and result.glances == Glances {}
 
   Stopwatch { idle_limit, glance_limit }
 }
@@ -68,6 +70,15 @@ spec fn seconds_since(start: Moment?, end: Moment) -> Int {
   end.seconds() - (start else end).seconds()
 }
 
+// Says whether she moves on within the glance limit of a visit, with no action of hers in between.
+pub spec fn ends_glance(event: Event, stopwatch: Stopwatch) -> Bool {
+  event.action is :visit(_) | :leave
+    and stopwatch.last_action is not none
+    and stopwatch.has_just_arrived
+    and stopwatch.glance_limit is some(limit)
+    and seconds_since(stopwatch.last_action, event.at) <= limit
+}
+
 // Says whether this event ends a visit that was only a glance. With no edit or confirmation in it,
 // a glance is a single pause. It's measured in full, whatever the idle limit or a cut leaves of it.
 pub fn Stopwatch.is_glance_ended_by(self, event: Event) -> Bool {
@@ -88,15 +99,24 @@ pub fn Stopwatch.observe(edit self, event: Event) -> Seconds {
   }
 
   // A pause lasts until this action, unless it was cut short. It counts in full, up to the limit,
-  // and the rest of it is idle.
-  claim @idle_limit == old @idle_limit
+  // and the rest of it is idle. In a glance, what would have counted is set aside.
+  claim @idle_limit == old @idle_limit and @glance_limit == old @glance_limit
   claim if event.action is :visit(_) | :leave | :edit_text(_) | :confirm(_) {
     waited = seconds_since(old @last_action, old @cut_at else event.at)
-    result == min(waited, @idle_limit)
-      and @idle == old @idle + waited - result
-      and @lost == old @lost + min(seconds_since(old @last_action, event.at), @idle_limit) - result
+    counted = min(waited, @idle_limit)
+    uncut = min(seconds_since(old @last_action, event.at), @idle_limit)
+    @idle == old @idle + waited - counted
       and (@last_action else event.at) == event.at
       and @cut_at is none
+      and @has_just_arrived == (event.action is :visit(_))
+      and if ends_glance(event, old self) {
+        result == 0
+          and @lost == old @lost
+          and @glances.count == old @glances.count + 1
+          and @glances.seconds == old @glances.seconds + counted
+      } else {
+        result == counted and @lost == old @lost + uncut - counted and @glances == old @glances
+      }
   }
 
   claim if old @last_action is none { result == 0 }

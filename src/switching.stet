@@ -29,17 +29,24 @@ proof fn time_passes_once(desk: Desk, from: Moment, to: Moment) {
 
 spec fn is_same_but_for_cut(after: Stopwatch, before: Stopwatch) -> Bool {
   after.idle_limit == before.idle_limit
+    and after.glance_limit == before.glance_limit
     and after.last_action == before.last_action
+    and after.has_just_arrived == before.has_just_arrived
     and after.worked == before.worked
     and after.idle == before.idle
     and after.lost == before.lost
+    and after.glances == before.glances
 }
 
 // Says whether a job has no more time than it would have alone, and `lost` has the difference.
+// It has the same glances.
 spec fn is_cut_from(pooled: Stopwatch, alone: Stopwatch) -> Bool {
   alone.cut_at is none
     and pooled.idle_limit == alone.idle_limit
+    and pooled.glance_limit == alone.glance_limit
     and pooled.last_action == alone.last_action
+    and pooled.has_just_arrived == alone.has_just_arrived
+    and pooled.glances.count == alone.glances.count
     and pooled.worked <= alone.worked
     and pooled.lost == alone.worked - pooled.worked
 }
