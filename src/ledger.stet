@@ -154,6 +154,10 @@ fn Ledger.work_in(edit self, id: Str, event: Event) {
   if event.action is :edit_text(_) and edit @visit is some(current) { current.has_edited = true }
 }
 
+fn mark_as_copied(edit segment: Segment) {
+  for edit piece in segment.pieces { piece.status = :copied }
+}
+
 fn Ledger.receive_copy(edit self, auto_copy: AutoCopy) {
   _ = @document.segment(auto_copy.from)
   if auto_copy.from == auto_copy.to {
@@ -165,7 +169,7 @@ fn Ledger.receive_copy(edit self, auto_copy: AutoCopy) {
   // Some editors fill a segment as she enters it, and then the visit is to the copy.
   filled = @document.segment(auto_copy.to)
   if edit @visit is some(visit) and visit.segment.has_same_span(filled) and not visit.has_edited {
-    for edit piece in visit.segment.pieces { piece.status = :copied }
+    mark_as_copied(edit visit.segment)
   }
 }
 
