@@ -43,7 +43,6 @@ fn holds_after_move(edit trimmed: Ledger, edit full: Ledger, event: Event) {
   proved require is_trimmed_from(trimmed, full) and event.action is :visit(_) | :leave
   claim if succeeds { is_trimmed_from(trimmed, full) }
 
-  proof maps_go_by_entries()
   trimmed.apply(event)
   full.apply(event)
 }

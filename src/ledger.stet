@@ -195,6 +195,7 @@ pub fn Ledger.apply(edit self, event: Event) {
 
   // Every event is timed in the same way, however the segments have been split or merged.
   claim if succeeds { @stopwatch == after_observing(old @stopwatch, event) }
+  claim if old @stopwatch.cut_at is none { @stopwatch.cut_at is none }
 
   // Splits, merges, copies and suggestions add no time, and move none.
   claim if event.action is :split(_) | :merge(_) | :auto_copy(_) | :suggestion(_) {
