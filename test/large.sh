@@ -58,6 +58,14 @@ expect_line half.txt 'Whole job - 90,000.00 - - -'
 test "$(grep -c '^Sentence ' history.txt)" = $((4 * groups))
 test "$(grep -c 'review 0:00, repair 0:15$' history.txt)" = $groups
 
+# Now she also steps onto the first copy for two seconds after each group. With --glance, that
+# changes nothing but the notes.
+sed 's/^\({"at":"[^"]*:\)\([14]\)5Z","event":"leave"}$/\1\25Z","event":"visit","segment":"d0"}\
+\1\27Z","event":"leave"}/' log.jsonl > stepping.jsonl
+"$PROGRAM" report quote.json stepping.jsonl --glance 2s > glances.txt
+echo 'Note: 16:40:00 in 30,000 glances was left out.' | cat report.txt - | diff - glances.txt
+"$PROGRAM" history quote.json stepping.jsonl --glance 2s | cmp - history.txt
+
 # A second job has the same log, and another word rate and ids. Each of her actions in the first is
 # tied with one in the second, which comes last, so all the time goes there.
 mkdir first second
@@ -69,3 +77,9 @@ expect_line pool.txt 'first 0.1 1,200,000 0:00 90,000.00 -'
 expect_line pool.txt 'second 0.2 1,200,000 875:00:00 180,000.00 205.71'
 expect_line pool.txt ' fuzzy pays 50% of the word rate, and needed 75%. It was underpaid in 1 of 1 job.'
 expect_line pool.txt 'Note: 875:00:00 was left out after you moved to another job.'
+
+# Each glance in the first job is tied with a confirmation in the second, which cuts it to nothing.
+mv stepping.jsonl first/log.jsonl
+"$PROGRAM" pool first second --glance 2s > glances.txt
+grep -v glances glances.txt | diff pool.txt -
+expect_line glances.txt 'Note: 0:00 in 30,000 glances was left out.'
