@@ -6,7 +6,7 @@ automatic copies, and shows which discounts left you underpaid.
 
     stet build                # writes the program to tmp/main
     tmp/main report sample/quote.json sample/log.jsonl
-    tmp/main report sample/quote.json sample/log.jsonl --hourly 60 --idle 2m
+    tmp/main report sample/quote.json sample/log.jsonl --hourly 60 --idle 2m --glance 2s
     tmp/main history sample/quote.json sample/log.jsonl --sentence 7
     tmp/main pool sample      # or any number of jobs' folders
 
@@ -53,10 +53,27 @@ If no sentence is finished, or those that are have no words and took no time, th
 with `--hourly`. The log can't say whether you'll come back to an untouched copy, so **repetitions may
 look better than they are until the job ends.**
 
+## Rows that you only step past
+If you move with the arrow keys, your editor may log a visit to every row on the way. `--glance TIME`
+leaves those out of `report`, `history` and `pool`. Like `--idle`, it takes whole seconds from 1s up.
+- A *glance* is a visit that lasts TIME or less, during which you neither edit nor confirm anything in
+  that job. It's measured in whole seconds from its `visit` to its log's next `visit` or `leave`,
+  whatever `--idle` is. So a visit that's still open when the log ends isn't one, and nor is the moment
+  before you split or merge a segment and work in what it became.
+- A glance isn't work. Its time is in no row, and goes to no other sentence. It still ends the visit
+  before it, and in `pool` it still cuts a pause in another job. A longer visit counts in full.
+- `history` doesn't list glances, and a sentence with no other visit is "Never visited".
+- `report` and `pool` add a note such as "0:05 in 3 glances was left out." It gives the time that they
+  would otherwise have counted, and its count includes those that took no time.
+
+**A quick check of a short copy can pass for a glance.** If you read it and move on without confirming
+it, the log looks just as if you had stepped past. That time is then left out, and repetitions look
+better than they are, so keep TIME short.
+
 ## Many jobs together
 On a small job, a few slow sentences can flip a verdict. `pool FOLDER...` judges the sentences of many
-jobs together, and takes `--hourly` and `--idle`. Each folder holds a job's `quote.json` and
-`log.jsonl`, and ids belong to their own job. It prints what `report` would, except that:
+jobs together, and takes `--hourly`, `--idle` and `--glance`. Each folder holds a job's `quote.json`
+and `log.jsonl`, and ids belong to their own job. It prints what `report` would, except that:
 - A first table lists each job's word rate, and its finished sentences' words, time, fee and pay per
   hour. The last row of the other two is `All jobs`.
 - Bands with the same name and percentage share a row, in order of first listing. If a name has several
@@ -129,12 +146,18 @@ nothing is refused.
 - **Words.** The editor starts with exactly the quote's words for each sentence, and has as many after
   every event. Where a split falls, where a sentence with no words goes, and the order of a segment's
   words are only tested.
-- **Time worked.** A pause counts in full up to the idle limit, unless `pool` cuts it short, and each
-  command uses the `--idle` that you gave. Splits, merges, copies and suggestions add no time, move
-  none that has been charged, and don't affect how other events are timed. The time charged to
-  sentences adds up to the time worked. Each sentence in a merged segment, or each part of one that was
-  split, gets within a second of its share of a visit by word count. Which stage gets the time is only
-  tested.
+- **Time worked.** A pause counts in full up to the idle limit, unless it's a glance or `pool` cuts it
+  short, and each command uses the `--idle` that you gave. Splits, merges, copies and suggestions add
+  no time, move none that has been charged, and don't affect how other events are timed. The time
+  charged to sentences adds up to the time worked. Each sentence in a merged segment, or each part of
+  one that was split, gets within a second of its share of a visit by word count. Which stage gets the
+  time is only tested.
+- **Glances.** Each command uses the `--glance` that you gave, and without one no visit is a glance. A
+  visit is left out exactly when it's a glance as described above, and then it's counted, its time is
+  set aside for the note, and no sentence is charged. Event by event, and when the log ends, no sentence
+  has more time than it would without `--glance`, and the same sentences are finished. So by the rule
+  for bands below, no words or fee change. A job has as many glances in a pool as alone. Adding up and
+  wording the note, and what `history` lists, are only tested.
 - **Copies.** A sentence, and so an automatic copy, earns time only while you're visiting it, and only
   a visit, as described above, takes you to it. A `visit` or a `leave` ends the one before, and a
   `visit` brings no earlier time with it. When the segment that you're in is split or merged, telling
@@ -182,16 +205,21 @@ nothing is refused.
   generated sessions. They include sentences with no words, shares that have to be rounded, and splits
   and merges that keep either id. No claim is about the history's text.
 - In those sessions, logging a visit straight after a split or merge, to the segment that you go on to
-  work in, changes no figure unless it interrupts a long pause.
+  work in, changes no figure unless it interrupts a long pause. That's without `--glance`, since such
+  a visit could make a glance of the one before it.
 - Up to three such sessions that overlap are pooled, and compared with the same model. No second is in
   two of them, and each job's time and the time that it lost add up to its time alone.
+- The sessions and their pools are compared with that model with `--glance` too. It takes away whole
+  visits, whose time is all in its note, and changes no others. Splits and merges still don't change
+  the time worked.
 - The tables and the findings are compared with a second model, on generated jobs and pools. Taking the
   unfinished sentences out of the quotes changes no band's row, and no finding. A job that's pooled
   alone has its report's figures and verdicts.
 - Similarities with any number of decimal places are generated, and read back from the history.
 - The notes under the report, the options, the messages and the exit codes have example tests.
 - `report` and `history` are run on a job of 750,000 events, and `report` on the first half of its log
-  too. `pool` is run on two such jobs, and on 2,000 small ones.
+  too. `pool` is run on two such jobs, and on 2,000 small ones. All three are run with `--glance` on
+  the large job, with 30,000 glances added.
 
 ### Checked at run time
 The ranges of the numbers in a file or an option are checked as it's read. The proofs are about runs
