@@ -143,62 +143,58 @@ nothing is refused.
 
 ## What's proved, and what's tested
 ### Proved, and where each proof stops
-- **Words.** The editor starts with exactly the quote's words for each sentence, and has as many after
-  every event. Where a split falls, where a sentence with no words goes, and the order of a segment's
-  words are only tested.
-- **Time worked.** A pause counts in full up to the idle limit, unless it's a glance or `pool` cuts it
-  short, and each command uses the `--idle` that you gave. Splits, merges, copies and suggestions add
-  no time, move none that has been charged, and don't affect how other events are timed. The time
-  charged to sentences adds up to the time worked. Each sentence in a merged segment, or each part of
-  one that was split, gets within a second of its share of a visit by word count. Which stage gets the
-  time is only tested.
-- **Glances.** Each command uses the `--glance` that you gave, and without one no visit is a glance. A
-  visit is left out exactly when it's a glance as described above, and then it's counted, its time is
-  set aside for the note, and no sentence is charged. Event by event, and when the log ends, no sentence
-  has more time than it would without `--glance`, and the same sentences are finished. So by the rule
-  for bands below, no words or fee change. A job has as many glances in a pool as alone. Adding up and
-  wording the note, and what `history` lists, are only tested.
-- **Copies.** A sentence, and so an automatic copy, earns time only while you're visiting it, and only
-  a visit, as described above, takes you to it. A `visit` or a `leave` ends the one before, and a
-  `visit` brings no earlier time with it. When the segment that you're in is split or merged, telling
-  what it became, and at which second, is only tested.
-- **Bands.** Once the quote's JSON has been read, each sentence has the words and the band that it
-  gives. Each band's words, fee and time are those of the finished sentences that were quoted in it,
-  and `Unfinished` has those of all the other sentences. Together they have each word and each second
-  once, and add up to `Whole job`.
-- **Verdicts.** The benchmark is your `--hourly`, or else the pooled fee and time of the finished
-  sentences in exactly the bands that pay 100%. A band's cell in the pay table says UNDERPAID exactly
-  when it earned less per hour than that, and so does the cell for the bands' total. The findings below
-  the table are for just those bands, and each needed percentage is the least whole one that would
-  have paid. A row that holds an unfinished sentence has no verdict, and unless some band has a
-  verdict you're never told that none is underpaid. Given a fee and a time, the shortfall is the fewest
-  cents that make up the difference, and given two totals, the effort is their ratio of time per word,
-  rounded up. Laying out the tables, wording the findings, filling the other cells and printing it all
-  are only tested.
-- **Unfinished sentences.** They're exactly those with a part whose status is unconfirmed or under
-  repair. How events change a status is only tested.
-- **Refusals.** Once its JSON has been read, a quote is refused exactly when it repeats an id or a
-  band, names a band that it doesn't list, or has too large a price. An event is refused exactly when
-  it's out of order, names a segment that isn't there, copies one to itself, would leave a side of a
-  split holding nothing, merges segments that aren't neighbors, or takes an id that's in use. So
-  whatever you merge, you can split it again after the words that were on the left. After a refusal, no
-  figures are printed. Reading the JSON, and that no line of the log is skipped, are only tested. So
-  are the places in the text that say which segments are neighbors.
-- **Switching between jobs.** At any moment, time passes in at most one job, and no event adds time by
-  itself, so no second is counted twice. A visit, an edit or a confirmation stops the time in every
-  other job, and no other event does. Event by event, a job never has more time than it would alone, and
-  the difference is recorded for the last note. Nothing is cut from a job that's pooled alone. Events
-  are taken in order of time. That each is taken once, their order at a tie, and adding up the notes are
-  only tested.
-- **Pooled bands.** Each band's words, time and fee are those of all the jobs' finished sentences that
-  were quoted in it, at each job's own word rate. With `Unfinished`, the bands have every job's words
-  and every counted second once, and those add up to `All jobs`. The verdicts and findings follow the
-  rules above, against your `--hourly` or else the pooled bands that pay 100%. The table of jobs, the
-  rows' names and order, the effort, the fees of `Unfinished` and of an `All jobs` that follows it, and
-  the count of jobs that ends a finding are only tested.
-- **Refused pools.** Once their files have been accepted, jobs clash exactly when they differ in
-  currency, two are the same job, or their total price is too large, and then no figures are printed.
-  Which folders the message names is only tested.
+The proofs cover each step of the work: checking a quote, applying an event, adding up and judging. For
+all the rules below, these things are only tested:
+- Reading the files, taking each event exactly once, and handing one step's results to the next.
+- Laying out, wording and printing the answer, adding up its notes, and all that `history` lists.
+
+The rules are:
+- **Words.** No event, and so no split or merge, changes how many words a sentence has. Which segment
+  each word ends up in is only tested.
+- **Time worked.** During a visit, a pause between two of your actions counts in full up to your
+  `--idle`, unless it's a glance or `pool` cuts it short. Splits, merges, copies and suggestions don't
+  change how long you worked. The sentences' times add up to the time worked. Whether that time is
+  drafting, review or repair is only tested.
+- **Which sentence gets the time.** A sentence, and so an automatic copy, earns time only while you're
+  visiting it. A `visit` or a `leave` ends the visit before, and a `visit` brings no earlier time with
+  it. In a merged segment, each sentence or part of one gets its share by word count, to within a
+  second. If your segment is split or merged and no `visit` follows, which segment you're then in, and
+  from when, is only tested.
+- **Glances.** A visit is left out exactly when it's a glance by your `--glance`, and none is without
+  that option. Each glance is counted, and its time goes to no sentence. `--glance` never adds time to a
+  sentence, and changes no words or fee, nor which sentences are finished. A job has as many glances in
+  a pool as alone.
+- **Unfinished sentences.** A sentence is unfinished exactly when some part of it is marked as
+  unconfirmed or under repair. How edits, confirmations and copies set those marks is only tested.
+- **Bands.** Each sentence keeps the words and the band that it was quoted with. Each band has the
+  words, fee and time of its finished sentences, and `Unfinished` has all the rest. Together they have
+  each word and each second once, and add up to `Whole job`.
+- **Verdicts.** The benchmark is your `--hourly`, or else what the finished sentences earned per hour in
+  all the bands that pay 100%. A band, or the bands' total, is marked UNDERPAID exactly when it earned
+  less per hour than that. The findings below the table are for just those bands, and each needed
+  percentage is the least whole one that would have paid. A row that holds an unfinished sentence has no
+  verdict, and you're never told that no band is underpaid unless some band has a verdict.
+- **Shortfall and effort.** A shortfall is the fewest cents that make up the difference. Effort is time
+  per word as a percentage of the full-rate sentences', rounded up. That the right ones reach each row
+  is only tested, as are `Per word`, `Per hour` and rounding a fee to cents.
+- **Refusals.** No figures are printed after a refusal. Once its fields have been read:
+  - A quote is refused exactly when it repeats an id or a band, names a band that it doesn't list, or
+    has too large a price.
+  - An event is refused exactly when it's out of order, names a segment that isn't there, copies one to
+    itself, would leave a side of a split holding nothing, merges segments that aren't neighbors, or
+    takes an id that's in use. Keeping track of which segments are neighbors is only tested.
+  - A segment that you've just merged can be split again after the words that were on the left. A
+    sentence with no words may then change sides, so undoing an earlier merge can still be refused.
+  - A pool is refused exactly when its jobs differ in currency, two are the same job, or their total
+    price is too large.
+- **Switching between jobs.** No second is counted twice. A visit, an edit or a confirmation stops the
+  time in every other job, and no other event does. A job never has more time in a pool than alone, and
+  one that's pooled alone loses none. Which job gets the time at a tie is only tested.
+- **Pooled bands.** Each band has the words, time and fee of its finished sentences in all the jobs, at
+  each job's own word rate. With `Unfinished`, the bands have every job's words and every counted second
+  once, and add up to `All jobs`. The verdicts and findings follow the rule above. The table of jobs,
+  the rows' names and order, the effort, and the count of jobs that ends a finding are only tested. So
+  are the fees of `Unfinished` and `All jobs`, while any sentence is unfinished.
 
 ### Tested
 - Times, stages, segments and each sentence's history are compared with a word-by-word model, on
@@ -206,7 +202,9 @@ nothing is refused.
   and merges that keep either id. No claim is about the history's text.
 - In those sessions, logging a visit straight after a split or merge, to the segment that you go on to
   work in, changes no figure unless it interrupts a long pause. That's without `--glance`, since such
-  a visit could make a glance of the one before it.
+  a visit could make a glance of the one before it. **The test misses two cases, where the program is
+  wrong:** if you both merge and split within one visit, your time can go to the wrong sentence, or a
+  repair can be called drafting. [REVIEWS.md](REVIEWS.md) has both.
 - Up to three such sessions that overlap are pooled, and compared with the same model. No second is in
   two of them, and each job's time and the time that it lost add up to its time alone.
 - The sessions and their pools are compared with that model with `--glance` too. It takes away whole
