@@ -79,3 +79,60 @@ These follow README.md and NOTES.md, so they aren't counted as bugs. Each was tr
 - Pipes, a full disk, linked and nested folders, and 3,000 folders with a limit of 256 open files.
 - A million events, 20,000 bands, 20,000 splits in one visit, and 2,000 sentences merged into one. None
   took two seconds.
+
+## 2027-01-09, at b6ae7d6
+No new bug was found. The two above are still there, since no code has changed. This review looked
+where that one didn't: at each sentence's stages and every figure of a pool after splits and merges,
+at slow and interrupted input, and at the names of folders.
+
+### For the owner to decide
+These follow README.md and NOTES.md, so they aren't counted as bugs. Each was tried, and could hurt.
+The numbers go on from the list above. In 10 to 15, a 10-word `new` sentence took 1:40, and there's one
+10-word `fuzzy` sentence, which pays 50%.
+
+9. **A change of word rate can tilt a pooled verdict, though the jobs are equally hard.** One job has 10
+   `new` and 100 `fuzzy` words at 0.08, and another 100 and 10 at 0.12. In both, `fuzzy` pays 50% and
+   takes 40% of the effort. `pool` calls it UNDERPAID: "needed 56%. It was underpaid in 0 of 2 jobs."
+   README.md warns only of easy and hard jobs, though rates that change were one reason for `pool`.
+10. **An untouched copy in a full-rate sentence raises the benchmark, with no note.** `fuzzy` took 0:40,
+    and was covered. A copy into a second 10-word `new` sentence took the benchmark from 36.00 to 72.00,
+    and `fuzzy` became UNDERPAID.
+11. **Unconfirmed work in a merged segment can decide a verdict.** `fuzzy` was confirmed in 0:40. She
+    merged it with the next 10 words, and drafted for 1:40 without confirming. `fuzzy` stayed finished,
+    got 0:50 of that as review, and became UNDERPAID.
+12. **A break with no `leave` is charged to the last row.** An hour away after confirming `fuzzy` took it
+    from 0:40 to 5:40, and from "covered" to "needed 340%". The note gives the 55:00 that was left out,
+    and not the 5:00 that was counted.
+13. **"Replace all" can take confirmed work out of the verdict.** `fuzzy` took 1:40, and was UNDERPAID.
+    A copy then landed on it, and a later edit with no visit made it unfinished: "no band is underpaid".
+    The notes do count the sentence and the edit.
+14. **A `leave` that names another segment still ends her visit.** If an editor logs the visit to `fuzzy`
+    and then, at the same instant, a `leave` with the last row's `segment`, her next 1:40 counts for
+    nothing, and `fuzzy` is "covered". In the other order it's UNDERPAID. The notes are as in 3.
+15. **A copy of an unconfirmed draft is finished.** `fuzzy` was judged "covered" at 0:00, while the
+    sentence that it was copied from was in `Unfinished`.
+16. **Rounding always favors the same sentence of a merged row.** Sixty one-second visits to two merged
+    10-word sentences gave the first nothing and the second 1:00. Its band "needed 200%", where equal
+    shares give 67%. README.md's "to within a second" holds for each visit, and not for their total.
+17. **The moment before a split is a glance, if the editor logs a visit to the half.** With
+    `--glance 2s`, a split two seconds in left 0:28 with that visit, and 0:30 without. That's the ticket's
+    rule, but README.md's part on glances reads as if that moment were never one.
+18. **A job is pooled twice if one copy's quote has had a word count corrected.** With the same log in
+    both folders, the benchmark doubled to 72.00, and the first job showed 0:00. The last note gives the
+    time, as if she had moved to another job.
+
+### What else was tried, with nothing found
+- 10,000 random pools of one to four overlapping jobs, with splits, merges, reused ids, copies, sentences
+  with no words, `--idle`, `--glance` and `--hourly`, against a word-by-word model written for this
+  review. It checked each sentence's stages and number of visits in `history`, and all of `pool`'s rows,
+  findings, counts of jobs and notes. It differed on 361 of the 24,864 histories and 219 pools, and on
+  none once it was made to copy the two bugs above. It also had to copy how `Per word` rounds a tie,
+  which can go either way: 1.25 shows as 1.3s, and 6.35 as 6.3s.
+- A quote, a log and a reader of the output that each stall for 130 seconds, signals during a read,
+  closed input and output, and a report piped back in as a log.
+- Folders with spaces, line breaks, invalid UTF-8 or right-to-left text in their names, `.` and `..`, and
+  logs that are links within their folder.
+- Fields in any order, fields that belong to other events, a line of 80 MB, and 6,000 runs with extreme
+  or wrong values. Most of those were refused, none with figures, and nothing panicked.
+- 500,000 sentences, 500,000 visits to one sentence, 200,000 merges that were undone, and a pool of
+  20,000 jobs. None took three seconds.
