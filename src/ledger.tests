@@ -62,6 +62,11 @@ test "the time between splitting a copy and editing it is repair" {
   expect charged("0 copy 1 3, 0 visit 3, 1 split 3 5 a b, 100 edit a") == "3 review 1, 3 repair 99"
 }
 
+test "a copy in a segment that she has remade doesn't change the time before it was made" {
+  expect charged("0 visit 3, 4 split 3 5 a b, 10 merge a b 3, 11 copy 1 3, 40 edit 3")
+    == "3 drafting 10, 3 repair 30"
+}
+
 test "merging a copy into her segment isn't a visit to it" {
   expect charged("0 copy 1 3, 0 visit 2, 10 merge 2 3 m, 60 leave") == "2 drafting 60"
 }
