@@ -19,6 +19,14 @@ pub type Ledger {
   claim (@visit is none) == (@stopwatch.last_action is none)
   claim if @stopwatch.has_just_arrived { (@visit?.seconds else 0) == 0 }
 
+  // An id stops being hers when its segment is gone, so another that takes it gets none of her
+  // time.
+  claim if @visit is some(visit) {
+    every id: Text {
+      if is_hers(id, visit) { @document.segments.has(id) }
+    }
+  }
+
   // No event changes how many of a sentence's words are in the editor.
   claim every method {
     every sentence: Int {
@@ -41,15 +49,14 @@ spec fn is_visiting(visit: Visit?, sentence: Int) -> Bool {
 }
 
 // Says whether an action takes her to a sentence: she visits a segment that holds it, or she works
-// in one that holds both it and words that she's already visiting.
+// in one that holds it and that her own segment became.
 spec fn takes_her_to(sentence: Int, action: Action, visit: Visit?, document: Document) -> Bool {
   match action {
     :visit(place) => document.segments.get(place.segment) is some(to) and holds(to, sentence)
     :edit_text(place) | :confirm(place) => document.segments.get(place.segment) is some(to)
       and holds(to, sentence)
       and visit is some(current)
-      and current.segment.start < to.end
-      and to.start < current.segment.end
+      and current.reshapings.has(place.segment)
     else => false
   }
 }
@@ -65,6 +72,19 @@ spec fn is_visit_charged(charges: [Charge], earlier: List<Charge>, visit: Visit?
 spec fn has_same_words(segment: Segment, other: Segment) -> Bool {
   segment.pieces.size == other.pieces.size and every at, piece in segment.pieces {
     piece.sentence == other.pieces[at].sentence and piece.words == other.pieces[at].words
+  }
+}
+
+// Says whether an id stands for the segment that she's visiting, or else for one that it became.
+spec fn is_hers(id: Text, visit: Visit) -> Bool {
+  if visit.reshapings.is_empty() { id == visit.id } else { visit.reshapings.has(id) }
+}
+
+spec fn replaced_by(action: Action) -> List<Text> {
+  match action {
+    :split(split) => [split.segment]
+    :merge(merge) => [merge.left, merge.right]
+    else => []
   }
 }
 
@@ -241,22 +261,45 @@ pub fn Ledger.apply(edit self, event: Event) {
 
   // A segment gets none of the time from before she arrived. That was when she visited it, or else
   // when it was made from the one that she was in.
-  claim if succeeds and event.action is :visit(_) { @visit?.seconds == 0 }
+  claim if succeeds and event.action is :visit(place) {
+    @visit is some(now)
+      and now.id == place.segment
+      and now.seconds == 0
+      and now.reshapings.is_empty()
+  }
+
+  // Her edit or confirmation begins a visit exactly when it's in something that her segment became.
   claim if succeeds and event.action is :edit_text(place) | :confirm(place) {
     if old @visit is some(before) and @visit is some(now) {
       so_far = before.seconds + @stopwatch.worked - old @stopwatch.worked
-      if now.segment == before.segment {
-        now.seconds == so_far
+      if before.reshapings.get(place.segment) is some(made) {
+        now.id == place.segment
+          and (old @document).segments.get(place.segment) == now.segment
+          and now.seconds == so_far - made.seconds
+          and now.reshapings.is_empty()
       } else {
-        before.reshapings.get(place.segment) is some(made) and now.seconds == so_far - made.seconds
+        now.id == before.id
+          and now.segment == before.segment
+          and now.seconds == so_far
+          and now.reshapings == before.reshapings
       }
     }
   }
 
-  // A split or a merge notes how long the visit has lasted, for each segment that it makes.
-  claim if succeeds and @visit is some(now) {
-    every id in made_by(event.action) {
-      now.reshapings.get(id)?.seconds == now.seconds + @stopwatch.pause_so_far(event.at)
+  // What her segment became is whatever a chain of splits and merges has made from it, and nothing
+  // else. Each notes how long the visit had lasted when it was made.
+  claim if succeeds and event.action is :split(_) | :merge(_) | :auto_copy(_) | :suggestion(_) {
+    if old @visit is some(before) and @visit is some(now) {
+      is_reshaped = any id in replaced_by(event.action) { is_hers(id, before) }
+      now.id == before.id and every id: Text {
+        if is_reshaped and made_by(event.action).has(id) {
+          now.reshapings.get(id)?.seconds == now.seconds + @stopwatch.pause_so_far(event.at)
+        } else if is_reshaped and replaced_by(event.action).has(id) {
+          not now.reshapings.has(id)
+        } else {
+          now.reshapings.get(id) == before.reshapings.get(id)
+        }
+      }
     }
   }
 

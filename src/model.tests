@@ -8,7 +8,7 @@ import ./ledger { Ledger, Work }
 import ./quote { Quote }
 import ./stopwatch { Seconds }
 import ./switching
-import ./visits { Stage }
+import ./visits { Charge, Stage }
 
 const idle_limit = 20
 
@@ -21,8 +21,9 @@ type GlanceLimit = Int where 1 <= it <= 40
 
 type Kind = visit | leave | edit_text | confirm | suggest | auto_copy | split | merge
 
-// Which side of a split or a merge keeps its id.
-type Keeper = left | right | neither
+// Which side of a split or a merge keeps its id. With `gone`, an id that's no longer in use comes
+// back.
+type Keeper = left | right | neither | gone
 
 // `word` picks the segment that holds it, and wraps round if the text is shorter.
 data Step { wait: Wait, kind: Kind, word: Position, keeper: Keeper }
@@ -33,10 +34,13 @@ data Session { sentences: [WordCount; 4], steps: List<Step> }
 // When a split or a merge happened, and how many lines and events there were straight after it.
 data Reshaping { at: Int = 0, lines: Int = 0, events: Int = 0 }
 
-// A sentence with no words has one record, which is blank.
+// A sentence with no words has one record, which is blank. Its segment's id may be used again, so
+// each segment also has a name that never is.
 data Word {
   sentence: Int,
   segment: Text,
+  name: Text,
+  made_from: Set<Text> = Set(),  // the names of all the segments that became this one
   made_by: Reshaping = Reshaping {},
   is_blank: Bool,
   was_confirmed: Bool = false,
@@ -47,7 +51,7 @@ data Word {
 // `before` has the visited words as they were when she arrived, and `line` is where the visit is
 // among the model's lines. `ticks` has the time of each second that counted.
 data Stay {
-  positions: List<Int>,
+  name: Text,  // of the segment
   before: List<Word>,
   line: Int,
   ticks: List<Int> = [],
@@ -65,6 +69,7 @@ data Model {
   words: List<Word>,
   elsewhere: List<Elsewhere>,
   glance_limit: Seconds?,
+  replaced_ids: List<Text> = [],
   now: Int = 0,
   last_action: Int = 0,
   stay: Stay? = none,
@@ -159,7 +164,8 @@ fn Model.drop_glance(edit self) {
 
 fn Model.begin_stay(edit self, positions: [Int]) {
   @end_stay()
-  @stay = Stay { positions, before: positions.map(at => @words[at]), line: @lines.size }
+  before = positions.map(at => @words[at])
+  @stay = Stay { name: before[0].name, before, line: @lines.size }
   @tell(positions, @words[positions[0]].segment, "visited: ")
 }
 
@@ -180,13 +186,14 @@ fn Model.begin_unlogged_stay(edit self, positions: [Int]) {
 fn Model.work_in(edit self, positions: [Int], is_edit: Bool) {
   @act()
   if edit @stay is some(stay) { stay.has_worked = true }
-  visited = @stay?.positions else List<Int>()
-  if not positions.any(at => visited.has(at)) {
+  Word { name, made_from, .. } = copy @words[positions[0]]
+  if @stay is some(stay) and made_from.has(stay.name) {
+    @begin_unlogged_stay(positions)
+  } else if @stay?.name != name {
     @unvisited_actions += 1
     return
   }
 
-  if positions != visited { @begin_unlogged_stay(positions) }
   if is_edit and edit @stay is some(stay) { stay.has_edited = true }
 }
 
@@ -197,9 +204,22 @@ fn Word.with_translation(self, was_confirmed: Bool, is_copy: Bool) -> Word {
 fn Word.is_unfinished(self) -> Bool { @is_changed_copy or not (@was_confirmed or @is_copy) }
 
 // Puts words in a new segment. The split or merge is the next line, and the next event.
-fn Model.rename(edit self, positions: [Int], id: Str) {
+fn Model.rename(edit self, positions: [Int], id: Str, name: Str) {
   made_by = Reshaping { at: @now, lines: @lines.size + 1, events: @log_with_every_visit.size + 1 }
-  for at in positions { @words[at] = Word { ..@words[at], segment: id, made_by } }
+  var made_from = Set<Text>()
+  for at in positions {
+    made_from.add(@words[at].name)
+    made_from.add_all(@words[at].made_from)
+    @replaced_ids.push_unique(@words[at].segment)
+  }
+
+  for at in positions {
+    @words[at] = Word { ..@words[at], segment: id, name, made_from, made_by }
+  }
+}
+
+fn Model.gone_id(self) -> Text? {
+  copy @replaced_ids.last_where(id => @positions(id).is_empty())
 }
 
 // Takes a step, and returns its event in shorthand, or none if it isn't possible just now.
@@ -248,7 +268,7 @@ fn Model.take_step(edit self, step: Step, fresh: Str) -> Text? {
       }
 
       filled = positions.map(at => @words[at])
-      if edit @stay is some(stay) and stay.positions == positions and not stay.has_edited {
+      if edit @stay is some(stay) and stay.name == filled[0].name and not stay.has_edited {
         stay.before = filled
       }
 
@@ -262,10 +282,15 @@ fn Model.take_step(edit self, step: Step, fresh: Str) -> Text? {
       if picked == positions[0] { return none }
       before = positions.filter(at => at < picked and not @words[at].is_blank)
       last_on_left = before.last() else positions[0]
-      left = if step.keeper == :left { copy id } else { "{fresh}a" }
+      left: Text = match step.keeper {
+        :left => id
+        :gone => @gone_id() else "{fresh}a"
+        :right | :neither => "{fresh}a"
+      }
+
       right = if step.keeper == :right { copy id } else { "{fresh}b" }
-      @rename(positions, right)
-      @rename(positions.filter(at => at <= last_on_left), left)
+      @rename(positions.filter(at => at <= last_on_left), left, "{fresh}a")
+      @rename(positions.filter(at => at > last_on_left), right, "{fresh}b")
       @tell(positions, id, "split after word {before.size} into {left} and {right}")
       "split {id} {before.size} {left} {right}"
     }
@@ -275,9 +300,10 @@ fn Model.take_step(edit self, step: Step, fresh: Str) -> Text? {
         :left => id
         :right => right
         :neither => fresh
+        :gone => @gone_id() else fresh
       }
 
-      @rename(positions + @positions(right), into)
+      @rename(positions + @positions(right), into, fresh)
       @tell(@positions(into), into, "merged from {id} and {right}")
       "merge {id} {right} {into}"
     }
@@ -316,7 +342,8 @@ fn play(
 ) -> Played {
   var model = Model { words: [], elsewhere, glance_limit }
   for sentence, count in session.sentences {
-    word = Word { sentence, segment: "{sentence + 1}", is_blank: count == 0 }
+    id = "{sentence + 1}"
+    word = Word { sentence, segment: id, name: id, is_blank: count == 0 }
     model.words.grow_by(max(count, 1), word)
   }
 
@@ -367,7 +394,7 @@ fn expect_same_segments(session: Session) {
 
     expect held == positions.map(at => (model.words[at].sentence, model.words[at].is_blank))
 
-    // The claims about visits and neighbors rest on these spans.
+    // The claims about neighbors rest on these spans.
     expect segment.start == positions[0] and segment.end == positions[0] + positions.size
   }
 }
@@ -396,22 +423,23 @@ fn expect_same_time_without_reshaping(session: Session, glance_limit: Seconds? =
 fn expect_same_charges_with_every_visit_logged(session: Session) {
   Played { model, job, .. } = play(session)
   if model.log.is_empty() { return }
-  charges = [model.log, model.log_with_every_visit].map(log => {
+  works = [model.log, model.log_with_every_visit].map(log => {
     work = work_of(job, log.join(","), idle_limit: model.now)
-    work.charges.map(charge => (charge.at, charge.sentence, charge.stage, charge.seconds))
+    Work { ..work, charges: work.charges.map(charge => Charge { ..charge, event_number: 0 }) }
   })
 
-  expect charges[0] == charges[1]
+  expect works[0] == works[1]
 }
 
 // Generated sessions are mostly short. These are long enough to reshape a segment many times, and
 // often stay on one word, so that several events meet in one visit.
-fn long_session(seed: u64) -> Session {
+fn long_session(seed: u64, kinds: [Kind] = Kind.all) -> Session {
   var rng = random.new(seed), steps = List<Step>(), word: Position = 0
   for _ in 0..80 {
     if rng.below(2) == 0 { word = rng.below(16) }
-    kind = Kind.all[rng.below(Kind.all.size)]
-    steps.push(Step { wait: rng.below(31), kind, word, keeper: Keeper.all[rng.below(3)] })
+    kind = kinds[rng.below(kinds.size)]
+    keeper = Keeper.all[rng.below(Keeper.all.size)]
+    steps.push(Step { wait: rng.below(31), kind, word, keeper })
   }
 
   Session { sentences: [rng.below(5), rng.below(5), rng.below(5), rng.below(5)], steps }
@@ -441,6 +469,17 @@ test "long sessions match the model too" (seed: u64) {
   expect_same_segments(session)
   expect_same_history(session)
   expect_same_time_without_reshaping(session)
+  expect_same_charges_with_every_visit_logged(session)
+}
+
+test "so do sessions with long chains of splits, merges and copies in one visit" (seed: u64) {
+  var kinds = List<Kind>()
+  kinds.extend(Kind.all)
+  for _ in 0..3 { kinds.extend([Kind.split, :merge, :auto_copy]) }
+
+  session = long_session(seed, kinds)
+  expect_same_work(session)
+  expect_same_history(session)
   expect_same_charges_with_every_visit_logged(session)
 }
 
