@@ -23,6 +23,8 @@
 11. Without `--glance`, no visit is a glance, however short it is.
 12. `--glance` never adds time to a sentence. It changes no words or fee, nor which sentences are
     finished.
+13. Without `--glance`, logging a visit straight after a split or merge, to the segment that I go on to
+    work in, changes no figure unless it interrupts a long pause. That's so for any chain of them.
 
 ## Other rules
 - The quote and the log have the program's own formats, so an editor's export has to be converted.
@@ -31,6 +33,11 @@
 - Merging a sentence in isn't a visit to it. So if she moves on from a split or merge without an edit
   or a confirmation, a sentence that she merged in and only read earns nothing, and one that she split
   off goes on sharing her time, even if a copy then fills it.
+- A segment that a split or merge makes is a new one, even if it has the words or the id of the one
+  that she's visiting. So a copy into it doesn't change the stage of her time before it was made, or of
+  any of that visit if she moves on without an edit or a confirmation.
+- Once an edit or a confirmation has begun a visit to one half of a split, the other half is just
+  another segment.
 - A quote with no sentences has none that's finished, so it gets no verdict.
 - If some sentences are finished, but no finished full-rate words took time, the conclusion without
   `--hourly` is "No full-rate words were timed", even if unfinished ones did take time.
@@ -53,7 +60,7 @@
 - A sentence may have no words. It then counts as one word when a merged segment's time is shared.
 - A shared visit's running total is rounded to the nearest second (to even at a tie) after each
   sentence or part of one, so each gets within a second of its exact share.
-- A split or a merge may reuse an id that it replaces.
+- A split or a merge may reuse an id that it replaces, or one that's no longer in use.
 - All the bands that pay 100% are pooled as the full rate, and each is still judged like any other.
 - Fees are exact until they're printed to the nearest cent, so rows may not add up to the whole job's.
   Shortfalls, effort and needed percentages are rounded up.

@@ -137,9 +137,10 @@ nothing is refused.
   hadn't confirmed before you arrived. Anything else is **review**.
 - Time in a merged segment is shared among its sentences by word count.
 - If the segment that you're in is split or merged, your first edit or confirmation in what it became
-  counts as a visit to that, from the moment that it was made. One in any other segment, as from
-  "replace all", isn't a visit. If you move on without either, the time stays with the words that you
-  were visiting.
+  counts as a visit to that, from the moment that it was made. What it became is whatever any chain of
+  splits and merges has made from it during your visit, even if they undo each other. An edit or a
+  confirmation in any other segment, as from "replace all", isn't a visit. If you move on without
+  either, the time stays with the words that you were visiting.
 
 ## What's proved, and what's tested
 ### Proved, and where each proof stops
@@ -158,8 +159,9 @@ The rules are:
 - **Which sentence gets the time.** A sentence, and so an automatic copy, earns time only while you're
   visiting it. A `visit` or a `leave` ends the visit before, and a `visit` brings no earlier time with
   it. In a merged segment, each sentence or part of one gets its share by word count, to within a
-  second. If your segment is split or merged and no `visit` follows, which segment you're then in, and
-  from when, is only tested.
+  second. An edit or a confirmation begins a visit exactly when it's in a segment that yours became, by
+  any chain of splits and merges. That visit gets the seconds that were counted since the segment was
+  made. Working out how much of a pause came before the split or merge is only tested.
 - **Glances.** A visit is left out exactly when it's a glance by your `--glance`, and none is without
   that option. Each glance is counted, and its time goes to no sentence. `--glance` never adds time to a
   sentence, and changes no words or fee, nor which sentences are finished. A job has as many glances in
@@ -198,13 +200,12 @@ The rules are:
 
 ### Tested
 - Times, stages, segments and each sentence's history are compared with a word-by-word model, on
-  generated sessions. They include sentences with no words, shares that have to be rounded, and splits
-  and merges that keep either id. No claim is about the history's text.
+  generated sessions. They include sentences with no words, shares that have to be rounded, long chains
+  of splits and merges in one visit, and ids that are kept or come back. No claim is about the history's
+  text.
 - In those sessions, logging a visit straight after a split or merge, to the segment that you go on to
-  work in, changes no figure unless it interrupts a long pause. That's without `--glance`, since such
-  a visit could make a glance of the one before it. **The test misses two cases, where the program is
-  wrong:** if you both merge and split within one visit, your time can go to the wrong sentence, or a
-  repair can be called drafting. [REVIEWS.md](REVIEWS.md) has both.
+  work in, changes no figure unless it interrupts a long pause. That's for one job without `--glance`,
+  since such a visit could make a glance of the one before it, or cut a pause short in another job.
 - Up to three such sessions that overlap are pooled, and compared with the same model. No second is in
   two of them, and each job's time and the time that it lost add up to its time alone.
 - The sessions and their pools are compared with that model with `--glance` too. It takes away whole

@@ -18,12 +18,6 @@ pub fn Piece.weight(self) -> Int { max(@words, 1) }
 // `start` and `end` are positions in the source text, counted by weight.
 pub data Segment { start: Int, end: Int, pieces: List<Piece> }
 
-pub fn Segment.overlaps(self, other: Segment) -> Bool { @start < other.end and other.start < @end }
-
-pub fn Segment.has_same_span(self, other: Segment) -> Bool {
-  @start == other.start and @end == other.end
-}
-
 pub type Document { pub readonly segments: Map<Text, Segment> }
   claim every _, segment in @segments { segment.pieces.size > 0 }
 

@@ -56,7 +56,7 @@ spec fn takes_her_to(sentence: Int, action: Action, visit: Visit?, document: Doc
     :edit_text(place) | :confirm(place) => document.segments.get(place.segment) is some(to)
       and holds(to, sentence)
       and visit is some(current)
-      and current.reshapings.has(place.segment)
+      and current.became.has(place.segment)
     else => false
   }
 }
@@ -77,7 +77,7 @@ spec fn has_same_words(segment: Segment, other: Segment) -> Bool {
 
 // Says whether an id stands for the segment that she's visiting, or else for one that it became.
 spec fn is_hers(id: Text, visit: Visit) -> Bool {
-  if visit.reshapings.is_empty() { id == visit.id } else { visit.reshapings.has(id) }
+  if visit.became.is_empty() { id == visit.id } else { visit.became.has(id) }
 }
 
 spec fn replaced_by(action: Action) -> List<Text> {
@@ -126,7 +126,10 @@ fn Ledger.visit_to(self, id: Str, at: Moment) -> Visit {
 // Charges any visit that's under way, unless it was a glance, and puts `next` in its place.
 fn Ledger.move(edit self, event: Event, take next: Visit?) {
   proved require if next is some(visit) {
-    event.action is :visit(_) and visit.seconds == 0
+    event.action is :visit(_)
+      and visit.seconds == 0
+      and visit.became.is_empty()
+      and @document.segments.has(visit.id)
   } else {
     event.action is :leave
   }
@@ -141,12 +144,10 @@ fn Ledger.move(edit self, event: Event, take next: Visit?) {
   @visit = next
 }
 
-// Remembers when a split or a merge made a segment, in case it turns out that she's in it.
-fn Ledger.note_reshaping(edit self, id: Str, at: Moment) {
-  if edit @visit is some(visit) {
-    seconds = visit.seconds + @stopwatch.pause_so_far(at)
-    visit.reshapings[id] = Reshaping { event_number: @event_count, at, seconds }
-  }
+// Describes a split or a merge that happens now.
+fn Ledger.reshaping_at(self, at: Moment) -> Reshaping {
+  seconds = (@visit?.seconds else 0) + @stopwatch.pause_so_far(at)
+  Reshaping { event_number: @event_count, at, seconds }
 }
 
 // Notes an edit or a confirmation. An editor needn't log a visit when the segment that she's in is
@@ -159,19 +160,17 @@ fn Ledger.work_in(edit self, id: Str, event: Event) {
   if edit @visit is some(current) { current.seconds += seconds }
 
   segment = @document.segment(id)
-  if @visit is not some(visit) or not visit.segment.overlaps(segment) {
-    @unvisited_actions += 1
-    return
-  }
-
-  if not visit.segment.has_same_span(segment) {
-    made = visit.reshapings.get(id) else panic("only a split or a merge changes a span")
+  if @visit is some(visit) and visit.became.get(id) is some(made) {
     since: Seconds = visit.seconds - made.seconds
     @charges.append(Visit { ..visit, seconds: made.seconds }.charges())
     @visit = Visit { event_number: made.event_number, at: made.at, id, segment, seconds: since }
   }
 
-  if event.action is :edit_text(_) and edit @visit is some(current) { current.has_edited = true }
+  if edit @visit is some(current) and current.is_to(id) {
+    if event.action is :edit_text(_) { current.has_edited = true }
+  } else {
+    @unvisited_actions += 1
+  }
 }
 
 fn mark_as_copied(edit segment: Segment) {
@@ -187,8 +186,7 @@ fn Ledger.receive_copy(edit self, auto_copy: AutoCopy) {
   @document.update_status(auto_copy.to, _ => :copied)
 
   // Some editors fill a segment as she enters it, and then the visit is to the copy.
-  filled = @document.segment(auto_copy.to)
-  if edit @visit is some(visit) and visit.segment.has_same_span(filled) and not visit.has_edited {
+  if edit @visit is some(visit) and visit.is_to(auto_copy.to) and not visit.has_edited {
     mark_as_copied(edit visit.segment)
   }
 }
@@ -262,26 +260,23 @@ pub fn Ledger.apply(edit self, event: Event) {
   // A segment gets none of the time from before she arrived. That was when she visited it, or else
   // when it was made from the one that she was in.
   claim if succeeds and event.action is :visit(place) {
-    @visit is some(now)
-      and now.id == place.segment
-      and now.seconds == 0
-      and now.reshapings.is_empty()
+    @visit is some(now) and now.id == place.segment and now.seconds == 0 and now.became.is_empty()
   }
 
   // Her edit or confirmation begins a visit exactly when it's in something that her segment became.
   claim if succeeds and event.action is :edit_text(place) | :confirm(place) {
     if old @visit is some(before) and @visit is some(now) {
       so_far = before.seconds + @stopwatch.worked - old @stopwatch.worked
-      if before.reshapings.get(place.segment) is some(made) {
+      if before.became.get(place.segment) is some(made) {
         now.id == place.segment
           and (old @document).segments.get(place.segment) == now.segment
           and now.seconds == so_far - made.seconds
-          and now.reshapings.is_empty()
+          and now.became.is_empty()
       } else {
         now.id == before.id
           and now.segment == before.segment
           and now.seconds == so_far
-          and now.reshapings == before.reshapings
+          and now.became == before.became
       }
     }
   }
@@ -293,11 +288,11 @@ pub fn Ledger.apply(edit self, event: Event) {
       is_reshaped = any id in replaced_by(event.action) { is_hers(id, before) }
       now.id == before.id and every id: Text {
         if is_reshaped and made_by(event.action).has(id) {
-          now.reshapings.get(id)?.seconds == now.seconds + @stopwatch.pause_so_far(event.at)
+          now.became.get(id)?.seconds == now.seconds + @stopwatch.pause_so_far(event.at)
         } else if is_reshaped and replaced_by(event.action).has(id) {
-          not now.reshapings.has(id)
+          not now.became.has(id)
         } else {
-          now.reshapings.get(id) == before.reshapings.get(id)
+          now.became.get(id) == before.became.get(id)
         }
       }
     }
@@ -323,13 +318,18 @@ pub fn Ledger.apply(edit self, event: Event) {
     :suggestion(suggestion) => _ = @document.segment(suggestion.segment)
     :auto_copy(auto_copy) => @receive_copy(auto_copy)
     :split(split) => {
+      reshaping = @reshaping_at(event.at)
       @document.split(split)
-      @note_reshaping(split.left, event.at)
-      @note_reshaping(split.right, event.at)
+      if edit @visit is some(visit) {
+        visit.follow([split.segment], [split.left, split.right], reshaping)
+      }
     }
     :merge(merge) => {
+      reshaping = @reshaping_at(event.at)
       @document.merge(merge)
-      @note_reshaping(merge.into, event.at)
+      if edit @visit is some(visit) {
+        visit.follow([merge.left, merge.right], [merge.into], reshaping)
+      }
     }
   }
 }

@@ -64,7 +64,14 @@ test "the time between splitting a copy and editing it is repair" {
 
 test "a copy in a segment that she has remade doesn't change the time before it was made" {
   expect charged("0 visit 3, 4 split 3 5 a b, 10 merge a b 3, 11 copy 1 3, 40 edit 3")
-    == "3 drafting 10, 3 repair 30"
+    == "3 drafting 10, 3 repair 15, 3 repair 15"
+}
+
+test "a copy earns nothing by taking an id that her segment had, or one that it became" {
+  id = each("1", "m")
+  log = "0 visit 1, 1 merge 1 2 m, 2 split m 9 a b, 3 split 3 5 {id} c, 4 copy a {id}, 9 edit {id}"
+  expect charged(log) == "1 drafting 9"
+  expect replay(log).unvisited_actions == 1
 }
 
 test "merging a copy into her segment isn't a visit to it" {

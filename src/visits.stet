@@ -25,7 +25,18 @@ pub data Visit {
   segment: Segment,  // as it was when she was first known to be in it
   seconds: Seconds = 0,
   has_edited: Bool = false,
-  reshapings: Map<Text, Reshaping> = Map(),  // what made each segment that's newer than this one
+  became: Map<Text, Reshaping> = Map(),  // the segments that now stand in its place, by id
+}
+
+// Once a split or a merge has replaced her segment, any that has its id or its words is another
+// one.
+pub fn Visit.is_to(self, id: Str) -> Bool { @became.is_empty() and id == @id }
+
+// Keeps track of what her segment has become, in case she goes on to work there.
+pub fn Visit.follow(edit self, replaced: [Text], made: [Text], reshaping: Reshaping) {
+  if not replaced.any(id => @is_to(id) or @became.has(id)) { return }
+  for id in replaced { @became.swap_remove(id) }
+  for id in made { @became[id] = reshaping }
 }
 
 // One piece's part of a visit.
