@@ -743,3 +743,23 @@ test "so it is when she has undone a split" with scenarios {
     }
   })
 }
+
+test "a copy that lands after she confirms leaves her drafting as it was" with scenarios {
+  log = "0 visit 1, 100 confirm 1, 100 copy 2 1, 100 leave, 200 visit 1, 210 edit 1, "
+    + "220 confirm 1"
+  with_job(even_quote, log_file(day, log), () => {
+    expect run_command("history quote log --sentence 1") == CommandResult {
+      stdout: """
+        Sentence 1: 10 words, quoted as new, which pays 100%
+          Drafting 1:40, review 0:00, repair 0:20
+          2027-01-04 09:00:00 UTC  [1]  visited: 1:40 drafting
+          2027-01-04 09:01:40 UTC  [1]  confirmed
+          2027-01-04 09:01:40 UTC  [1]  copied automatically from 2
+          2027-01-04 09:03:20 UTC  [1]  visited: 0:20 repair
+          2027-01-04 09:03:30 UTC  [1]  edited
+          2027-01-04 09:03:40 UTC  [1]  confirmed
+
+        """,
+    }
+  })
+}
