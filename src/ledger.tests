@@ -35,6 +35,36 @@ test "a copy that arrives as she enters is repaired, but one that follows her dr
   expect charged("0 visit 3, 20 edit 3, 25 copy 1 3, 30 leave") == "3 drafting 30"
 }
 
+// What can happen to segment 3, or beside it.
+table Happening       | shorthand: Str {
+  edited              | "edit 3"
+  confirmed           | "confirm 3"
+  filled              | "copy 1 3"
+  confirmed_elsewhere | "confirm 2"
+}
+
+// Lists the charges for a visit to segment 3, given what happened before it and during it.
+fn charged_for_visit(earlier: [Happening], during: [Happening]) -> Text {
+  log = earlier.map(each => "0 {each.shorthand}, ").join("")
+    + "0 visit 3, "
+    + during.map(each => "5 {each.shorthand}, ").join("")
+  charged("{log}9 leave")
+}
+
+test "no copy changes a visit's stage once she has edited or confirmed the segment" (
+  earlier: List<Happening>,
+  before_work: List<Happening>,
+  after_work: List<Happening>,
+) {
+  so_far = before_work + [each(Happening.edited, Happening.confirmed)]
+  expect charged_for_visit(earlier, so_far + after_work)
+    == charged_for_visit(earlier, so_far + after_work.filter(each => each != :filled))
+}
+
+test "until then, a copy makes it a visit to a copy, whatever she confirms elsewhere" {
+  expect charged_for_visit([], [:confirmed_elsewhere, :filled, :edited]) == "3 repair 9"
+}
+
 test "both halves of a split sentence are charged to it" {
   expect charged("0 visit 2, 5 split 2 12 a b, 8 edit a, 20 confirm a, 20 visit b, 50 confirm b")
     == "2 drafting 5, 2 drafting 15, 2 drafting 30"

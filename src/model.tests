@@ -56,7 +56,8 @@ data Stay {
   line: Int,
   ticks: List<Int> = [],
   has_edited: Bool = false,
-  has_worked: Bool = false,  // she has edited or confirmed something, anywhere in the job
+  has_worked_here: Bool = false,  // she has edited or confirmed this segment
+  has_worked: Bool = false,       // she has edited or confirmed something, anywhere in the job
 }
 
 // Something that happened, and how the history of each sentence that it touched should put it.
@@ -194,7 +195,10 @@ fn Model.work_in(edit self, positions: [Int], is_edit: Bool) {
     return
   }
 
-  if is_edit and edit @stay is some(stay) { stay.has_edited = true }
+  if edit @stay is some(stay) {
+    stay.has_worked_here = true
+    if is_edit { stay.has_edited = true }
+  }
 }
 
 fn Word.with_translation(self, was_confirmed: Bool, is_copy: Bool) -> Word {
@@ -268,7 +272,7 @@ fn Model.take_step(edit self, step: Step, fresh: Str) -> Text? {
       }
 
       filled = positions.map(at => @words[at])
-      if edit @stay is some(stay) and stay.name == filled[0].name and not stay.has_edited {
+      if edit @stay is some(stay) and stay.name == filled[0].name and not stay.has_worked_here {
         stay.before = filled
       }
 
