@@ -49,9 +49,7 @@
   segment that she isn't visiting does, and the time goes to the one that she is visiting.
 - It's the start of a long pause that counts, so a split or merge after the idle limit gives none of
   that pause to the new segment.
-- A copy that lands in the segment she's in, before she has edited it, makes that a visit to a copy.
-  That holds even if she has just confirmed it, so the whole visit is then review and not drafting.
-  A copy over a confirmed translation makes it a copy again.
+- A copy over a confirmed translation makes it a copy again.
 - An edit or a confirmation that isn't a visit, as from "replace all", still puts a copy under repair
   or confirms it.
 - An empty log is accepted.

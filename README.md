@@ -135,6 +135,9 @@ nothing is refused.
 - A visit is **drafting** if the words had never been confirmed or copied when you arrived. It's
   **repair** if they're an automatic copy that you've edited, in that visit or an earlier one, and
   hadn't confirmed before you arrived. Anything else is **review**.
+- A copy that lands in the segment that you're in counts as there when you arrived, unless you've
+  already edited or confirmed that segment in this visit. Either way the sentence becomes a copy, so
+  editing it in a later visit is repair.
 - Time in a merged segment is shared among its sentences by word count.
 - If the segment that you're in is split or merged, your first edit or confirmation in what it became
   counts as a visit to that, from the moment that it was made. What it became is whatever any chain of
@@ -214,6 +217,7 @@ The rules are:
 - The tables and the findings are compared with a second model, on generated jobs and pools. Taking the
   unfinished sentences out of the quotes changes no band's row, and no finding. A job that's pooled
   alone has its report's figures and verdicts.
+- In generated visits, no copy changes the stage once you've edited or confirmed the segment.
 - Similarities with any number of decimal places are generated, and read back from the history.
 - The notes under the report, the options, the messages and the exit codes have example tests.
 - `report` and `history` are run on a job of 750,000 events, and `report` on the first half of its log

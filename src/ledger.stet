@@ -168,6 +168,7 @@ fn Ledger.work_in(edit self, id: Str, event: Event) {
 
   if edit @visit is some(current) and current.is_to(id) {
     if event.action is :edit_text(_) { current.has_edited = true }
+    if event.action is :confirm(_) { current.has_confirmed = true }
   } else {
     @unvisited_actions += 1
   }
@@ -185,9 +186,10 @@ fn Ledger.receive_copy(edit self, auto_copy: AutoCopy) {
 
   @document.update_status(auto_copy.to, _ => :copied)
 
-  // Some editors fill a segment as she enters it, and then the visit is to the copy.
-  if edit @visit is some(visit) and visit.is_to(auto_copy.to) and not visit.has_edited {
-    mark_as_copied(edit visit.segment)
+  // Some editors fill a segment as she enters it, and then the visit is to the copy. Once she has
+  // worked there, a copy comes too late to change what the visit was.
+  if edit @visit is some(visit) and visit.is_to(auto_copy.to) {
+    if not (visit.has_edited or visit.has_confirmed) { mark_as_copied(edit visit.segment) }
   }
 }
 

@@ -25,6 +25,7 @@ pub data Visit {
   segment: Segment,  // as it was when she was first known to be in it
   seconds: Seconds = 0,
   has_edited: Bool = false,
+  has_confirmed: Bool = false,
   became: Map<Text, Reshaping> = Map(),  // the segments that now stand in its place, by id
 }
 
