@@ -1,10 +1,10 @@
 # Notes
 
 ## Open questions
-- **Is the moment before a split or merge a glance?** If she arrives, splits the segment a second later
-  and works in one half, the history shows two visits, and the first is short and has no edit. It isn't
-  taken for a glance, since the split would then shorten her time, against rule 2. A glance is judged
-  from a logged `visit` to the next `visit` or `leave`.
+- **Is rule 13 meant for jobs that are open at once?** In a pool, a logged `visit` cuts a pause short in
+  another job, and a split or merge doesn't. So if she comes back from another job and starts with a
+  split, logging a visit after it moves the time until her next edit from that job to this one. Making
+  the two logs agree would change each job's time worked, so it's left as it was.
 
 ## Rules that must always hold
 1. Splitting or merging never changes how many source words I translated.

@@ -58,8 +58,9 @@ If you move with the arrow keys, your editor may log a visit to every row on the
 leaves those out of `report`, `history` and `pool`. Like `--idle`, it takes whole seconds from 1s up.
 - A *glance* is a visit that lasts TIME or less, during which you neither edit nor confirm anything in
   that job. It's measured in whole seconds from its `visit` to its log's next `visit` or `leave`,
-  whatever `--idle` is. So a visit that's still open when the log ends isn't one, and nor is the moment
-  before you split or merge a segment and work in what it became.
+  whatever `--idle` is. So a visit that's still open when the log ends isn't one.
+- The moment before a split or merge can be a glance only if a logged `visit` or `leave` ends it. It
+  isn't one if you go on to work in what the segment became with no `visit` logged.
 - A glance isn't work. Its time is in no row, and goes to no other sentence. It still ends the visit
   before it, and in `pool` it still cuts a pause in another job. A longer visit counts in full.
 - `history` doesn't list glances, and a sentence with no other visit is "Never visited".
@@ -86,7 +87,12 @@ and `log.jsonl`, and ids belong to their own job. It prints what `report` would,
 
 **Pooling easy jobs with hard ones can tilt a verdict.** If most of your full-rate words came from easy
 jobs, and most of a band's from hard ones, the band can look underpaid though it was covered in every
-job. It can also go the other way. So read the count of jobs too, and pool jobs that are alike.
+job. It can also go the other way.
+
+**So can different word rates,** even if the jobs are equally hard. Say that one job has 10 full-rate and
+100 `fuzzy` words at 0.08, and another has 100 and 10 at 0.12. In both, `fuzzy` pays 50% and takes 40%
+of the effort. The benchmark comes mostly from the better-paid job, so `pool` says "needed 56%. It was
+underpaid in 0 of 2 jobs." Read that count of jobs too, and pool jobs of like difficulty and word rate.
 
 When you switch between open jobs, no second is counted twice:
 - A pause in one log is cut short by your next visit, edit or confirmation in any other, and by no other
@@ -116,12 +122,16 @@ At first each sentence is a segment, with the same id.
 | `event` | Other fields | Meaning |
 |-|-|-|
 | `visit` | `segment` | You move to a segment. |
-| `leave` | | You stop working. |
+| `leave` | | You stop working. This ends your visit, whatever segment it names. |
 | `edit`, `confirm` | `segment` | You change its translation, or confirm it. |
 | `suggestion` | `segment`, and perhaps `similarity` | The editor offers a match. The history shows its similarity to the nearest hundredth. |
 | `copy` | `from`, `to` | The editor copies a translation into another segment. |
 | `split` | `segment`, `after_word`, `left`, `right` | A segment becomes two, with these ids. |
 | `merge` | `left`, `right`, `into` | Two neighbors become one, with the id `into`. |
+
+**A log needs a `visit` after each `leave`, even if you come back to the same row.** Until then your work
+earns no time, since the log can't tell it from "replace all", and its band can look covered when it
+isn't. A note counts those edits and confirmations.
 
 A sentence may have no words, as "***" hasn't, and `after_word` can't say which side of a split it's
 on. So one that's just at the cut goes **right**, with all that follows it, and that lets you split after
@@ -131,7 +141,8 @@ nothing is refused.
 
 ## How time is counted
 - A visit lasts until the next `visit` or `leave`. A pause between your visits, edits and
-  confirmations counts for at most `--idle`, which is five minutes unless you set it.
+  confirmations counts for at most `--idle`, which is five minutes unless you set it. After a
+  `leave`, nothing counts until the next `visit`.
 - A visit is **drafting** if the words had never been confirmed or copied when you arrived. It's
   **repair** if they're an automatic copy that you've edited, in that visit or an earlier one, and
   hadn't confirmed before you arrived. Anything else is **review**.

@@ -136,3 +136,7 @@ The numbers go on from the list above. In 10 to 15, a 10-word `new` sentence too
   or wrong values. Most of those were refused, none with figures, and nothing panicked.
 - 500,000 sentences, 500,000 visits to one sentence, 200,000 merges that were undone, and a pool of
   20,000 jobs. None took three seconds.
+
+## What the owner decided
+Bugs 1 and 2, and point 7, are fixed. Points 3, 9, 14 and 17 keep their figures, and README.md now gives
+each limit. The other points stay as they are.

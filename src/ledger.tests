@@ -152,3 +152,9 @@ test "a split or a merge doesn't make a glance of the moment before it" {
   expect charged("0 visit 1, 1 merge 1 2 m, 41 confirm m", glance_limit: 2)
     == "1 drafting 1, 1 drafting 10, 2 drafting 30"
 }
+
+test "but a logged visit or leave that ends that moment does" {
+  expect charged("0 visit 2, 1 split 2 12 a b, 1 visit a, 50 edit a, 60 leave", glance_limit: 2)
+    == "2 drafting 59"
+  expect charged("0 visit 1, 1 merge 1 2 m, 2 leave", glance_limit: 2) == ""
+}

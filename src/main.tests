@@ -763,3 +763,56 @@ test "a copy that lands after she confirms leaves her drafting as it was" with s
     }
   })
 }
+
+test "work after a leave earns nothing until a visit is logged, even in the same row"
+    with scenarios {
+  log = "0 visit 1, 100 confirm 1, 100 visit 2, 110 leave, 1000 edit 2, 1100 confirm 2"
+  with_job(even_quote, log_file(day, log), () => {
+    expect run_command("report quote log") == CommandResult {
+      stdout: """
+        Time (effort is time per word, where full-rate sentences are 100%)
+        Band       Words  Drafting  Review  Repair  Total  Per word  Effort
+        new           10      1:40    0:00    0:00   1:40     10.0s    100%
+        fuzzy         10      0:10    0:00    0:00   0:10      1.0s     10%
+        Whole job     20      1:50    0:00    0:00   1:50      5.5s     55%
+
+        Pay (the full rate is 0.1 EUR a word)
+        Band       Pays   Fee  Per hour  Short by  Verdict
+        new        100%  1.00     36.00         -  covered
+        fuzzy       50%  0.50    180.00         -  covered
+        Whole job     -  1.50     49.09         -  covered
+
+        Against 36.00 an hour, which is what the full-rate sentences earned, no band is underpaid.
+
+        Note: 2 edits or confirmations came with no visit, and earned that segment no time.
+
+        """,
+    }
+  })
+}
+
+test "a leave ends her visit whatever segment it names" with scenarios {
+  named = "\"leave\",\"segment\":\"{each("1", "2", "unknown")}\""
+  log = log_file(day, "0 visit 2, 10 leave, 110 confirm 2").replace(`"leave"`, named)
+  expect log.contains(named)
+  with_job(even_quote, log, () => {
+    expect run_command("history quote log --sentence 2").stdout.contains("  Drafting 0:10, ")
+  })
+}
+
+test "different word rates can tilt a pooled verdict" with scenarios {
+  with_sample(() => {
+    write_job(
+      "jan",
+      quote_file(usual_bands, [(10, "new"), (100, "fuzzy")], rate: 0.08),
+      log_file("2027-01-04", "0 visit 1, 20 confirm 1, 20 visit 2, 100 confirm 2"),
+    )
+    write_job(
+      "feb",
+      quote_file(usual_bands, [(100, "new"), (10, "fuzzy")], rate: 0.12),
+      log_file("2027-02-04", "0 visit 1, 200 confirm 1, 200 visit 2, 208 confirm 2"),
+    )
+    expect run_command("pool jan feb").stdout
+      .ends_with("and needed 56%. It was underpaid in 0 of 2 jobs.\n")
+  })
+}
