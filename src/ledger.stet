@@ -19,8 +19,7 @@ pub type Ledger {
   claim (@visit is none) == (@stopwatch.last_action is none)
   claim if @stopwatch.has_just_arrived { (@visit?.seconds else 0) == 0 }
 
-  // An id stops being hers when its segment is gone, so another that takes it gets none of her
-  // time.
+  // An id stops being hers when its segment is gone, so one that takes it over earns nothing by it.
   claim if @visit is some(visit) {
     every id: Text {
       if is_hers(id, visit) { @document.segments.has(id) }
@@ -259,13 +258,13 @@ pub fn Ledger.apply(edit self, event: Event) {
         and (old @document).segments.get(place.segment) == now.segment)
   }
 
-  // A segment gets none of the time from before she arrived. That was when she visited it, or else
-  // when it was made from the one that she was in.
+  // A segment that she visits gets none of the time from before she arrived.
   claim if succeeds and event.action is :visit(place) {
     @visit is some(now) and now.id == place.segment and now.seconds == 0 and now.became.is_empty()
   }
 
   // Her edit or confirmation begins a visit exactly when it's in something that her segment became.
+  // That visit has the time since the segment was made.
   claim if succeeds and event.action is :edit_text(place) | :confirm(place) {
     if old @visit is some(before) and @visit is some(now) {
       so_far = before.seconds + @stopwatch.worked - old @stopwatch.worked

@@ -29,8 +29,8 @@ pub data Visit {
   became: Map<Text, Reshaping> = Map(),  // the segments that now stand in its place, by id
 }
 
-// Once a split or a merge has replaced her segment, any that has its id or its words is another
-// one.
+// Says whether `id` is the very segment that she's visiting. Once a split or a merge has replaced
+// that, no segment is, even one with the same id and words.
 pub fn Visit.is_to(self, id: Str) -> Bool { @became.is_empty() and id == @id }
 
 // Keeps track of what her segment has become, in case she goes on to work there.
