@@ -816,3 +816,197 @@ test "different word rates can tilt a pooled verdict" with scenarios {
       .ends_with("and needed 56%. It was underpaid in 0 of 2 jobs.\n")
   })
 }
+
+const untidy_log = `
+  {"at": "2027-01-04T10:00:00.9+01:00", "event": "visit", "segment": "1", "user": "me"}
+
+  {"at": "2027-01-04T09:00:50.1Z", "event": "confirm", "segment": "1"}
+  {"at": "2027-01-04T04:00:50.5-05:00", "event": "visit", "segment": "2"}
+  (spaces)
+  {"at": "2027-01-04T09:02:05.99Z", "event": "confirm", "segment": "2", "text": "Bonjour"}
+  `.replace("(spaces)", "  ")
+
+test "a log may mix offsets, and have fractions of seconds, blank lines and unknown fields"
+    with scenarios {
+  with_job(small_quote, "", () => {
+    expect run_command("report quote -", input: untidy_log) == CommandResult {
+      stdout: """
+        Time (effort is time per word, where full-rate sentences are 100%)
+        Band       Words  Drafting  Review  Repair  Total  Per word  Effort
+        new           10      0:50    0:00    0:00   0:50      5.0s    100%
+        fuzzy         20      1:15    0:00    0:00   1:15      3.8s     75%
+        Whole job     30      2:05    0:00    0:00   2:05      4.2s     84%
+
+        Pay (the full rate is 0.1 EUR a word)
+        Band       Pays   Fee  Per hour  Short by  Verdict
+        new        100%  1.00     72.00         -  covered
+        fuzzy       50%  1.00     48.00      0.50  UNDERPAID
+        Whole job     -  2.00     57.60      0.50  UNDERPAID
+
+        Against 72.00 an hour, which is what the full-rate sentences earned:
+          fuzzy pays 50% of the word rate, and needed 75%.
+
+        """,
+    }
+  })
+}
+
+test "the history folds a run of edits, and follows a sentence into both its halves"
+    with scenarios {
+  log = "0 visit 1, 5 suggest_text 1, 10 edit 1, 20 edit 1, 30 edit 1, 130 confirm 1, 130 visit 2, "
+    + "140 split 2 8 a b, 170 confirm a, 170 visit b, 200 edit b"
+  with_job(small_quote, log_file(day, log), () => {
+    expect run_command("history quote log --idle 60s") == CommandResult {
+      stdout: """
+        Sentence 1: 10 words, quoted as new, which pays 100%
+          Drafting 1:30, review 0:00, repair 0:00
+          2027-01-04 09:00:00 UTC  [1]  visited: 1:30 drafting
+          2027-01-04 09:00:05 UTC  [1]  text suggested
+          2027-01-04 09:00:10 UTC  [1]  edited (3 times)
+          2027-01-04 09:02:10 UTC  [1]  confirmed
+
+        Sentence 2: 20 words, quoted as fuzzy, which pays 50%
+          Drafting 1:10, review 0:00, repair 0:00, still unconfirmed
+          2027-01-04 09:02:10 UTC  [2]  visited: 0:10 drafting
+          2027-01-04 09:02:20 UTC  [2]  split after word 8 into a and b
+          2027-01-04 09:02:20 UTC  [a]  visited: 0:30 drafting
+          2027-01-04 09:02:50 UTC  [a]  confirmed
+          2027-01-04 09:02:50 UTC  [b]  visited: 0:30 drafting
+          2027-01-04 09:03:20 UTC  [b]  edited
+
+        """,
+    }
+  })
+}
+
+test "a band that pays 100% can be underpaid, and so can one with no words" with scenarios {
+  quoted = quote_file(
+    [("new", 100), ("low", 100), ("fuzzy", 50), ("tags", 10)],
+    [(10, "new"), (30, "low"), (20, "fuzzy"), (0, "tags")],
+  )
+  log = "0 visit 1, 100 confirm 1, 100 visit 2, 240 confirm 2, 240 visit 3, 300 confirm 3, "
+    + "300 visit 4, 312 confirm 4"
+  with_job(quoted, log_file(day, log), () => {
+    expect run_command("report quote log") == CommandResult {
+      stdout: """
+        Time (effort is time per word, where full-rate sentences are 100%)
+        Band       Words  Drafting  Review  Repair  Total  Per word  Effort
+        new           10      1:40    0:00    0:00   1:40     10.0s    167%
+        low           30      2:20    0:00    0:00   2:20      4.7s     78%
+        fuzzy         20      1:00    0:00    0:00   1:00      3.0s     50%
+        tags           0      0:12    0:00    0:00   0:12         -       -
+        Whole job     60      5:12    0:00    0:00   5:12      5.2s     87%
+
+        Pay (the full rate is 0.1 EUR a word)
+        Band       Pays   Fee  Per hour  Short by  Verdict
+        new        100%  1.00     36.00      0.67  UNDERPAID
+        low        100%  3.00     77.14         -  covered
+        fuzzy       50%  1.00     60.00         -  covered
+        tags        10%  0.00      0.00      0.20  UNDERPAID
+        Whole job     -  5.00     57.69      0.20  UNDERPAID
+
+        Against 60.00 an hour, which is what the full-rate sentences earned:
+          new pays 100% of the word rate, and needed 167%.
+          tags took time, and has no words to pay for it.
+
+        """,
+    }
+  })
+}
+
+test "full-rate words that were confirmed with no visit give no benchmark" with scenarios {
+  with_job(even_quote, log_file(day, "0 confirm 1, 0 visit 2, 100 confirm 2"), () => {
+    expect run_command("report quote log") == CommandResult {
+      stdout: """
+        Time (effort is time per word, where full-rate sentences are 100%)
+        Band       Words  Drafting  Review  Repair  Total  Per word  Effort
+        new           10      0:00    0:00    0:00   0:00      0.0s       -
+        fuzzy         10      1:40    0:00    0:00   1:40     10.0s       -
+        Whole job     20      1:40    0:00    0:00   1:40      5.0s       -
+
+        Pay (the full rate is 0.1 EUR a word)
+        Band       Pays   Fee  Per hour  Short by  Verdict
+        new        100%  1.00         -         -  -
+        fuzzy       50%  0.50     18.00         -  -
+        Whole job     -  1.50     54.00         -  -
+
+        No full-rate words were timed, so there's no verdict. Give a rate with --hourly.
+
+        Note: 1 edit or confirmation came with no visit, and earned that segment no time.
+
+        """,
+    }
+  })
+}
+
+test "a split cuts no pause in another job, though she goes on to work in its half" with scenarios {
+  big = "0 visit 1, 40 edit 1, 130 split 1 4 a b, 160 confirm a, 160 visit b, 180 confirm b, "
+    + "180 visit 2, 230 confirm 2"
+  rush = "50 visit 1, 110 confirm 1, 110 visit 2, 200 confirm 2, 200 leave"
+  with_sample(() => {
+    write_job("big", even_quote, log_file(day, big))
+    write_job("rush", quote_file(usual_bands, [(20, "new"), (10, "fuzzy")]), log_file(day, rush))
+    expect run_command("pool big rush") == CommandResult {
+      stdout: """
+        Jobs (finished sentences only)
+        Job   Word rate  Words  Total   Fee  Per hour
+        big         0.1     20   1:30  1.50     60.00
+        rush        0.1     30   1:50  2.50     81.82
+
+        Time (effort is time per word, where full-rate sentences are 100%)
+        Band      Words  Drafting  Review  Repair  Total  Per word  Effort
+        new          30      2:10    0:00    0:00   2:10      4.3s    100%
+        fuzzy        20      1:10    0:00    0:00   1:10      3.5s     81%
+        All jobs     50      3:20    0:00    0:00   3:20      4.0s     93%
+
+        Pay (in EUR, at each job's own word rate)
+        Band      Pays   Fee  Per hour  Short by  Verdict
+        new       100%  3.00     83.08         -  covered
+        fuzzy      50%  1.00     51.43      0.62  UNDERPAID
+        All jobs     -  4.00     72.00      0.62  UNDERPAID
+
+        Against 83.08 an hour, which is what the full-rate sentences earned:
+          fuzzy pays 50% of the word rate, and needed 81%. It was underpaid in 1 of 2 jobs.
+
+        Note: 3:00 was left out after you moved to another job.
+
+        """,
+    }
+  })
+}
+
+test "a copy into a remade segment leaves her visit's stage alone, if she then moves on"
+    with scenarios {
+  log = "0 confirm 3, 0 visit 1, 10 merge 1 2 m, 20 split m 10 1 2, 25 copy 3 1, 60 leave"
+  with_job(longer_quote, log_file(day, log), () => {
+    expect run_command("history quote log --sentence 1") == CommandResult {
+      stdout: """
+        Sentence 1: 10 words, quoted as new, which pays 100%
+          Drafting 1:00, review 0:00, repair 0:00
+          2027-01-04 09:00:00 UTC  [1]  visited: 1:00 drafting
+          2027-01-04 09:00:10 UTC  [m]  merged from 1 and 2
+          2027-01-04 09:00:20 UTC  [m]  split after word 10 into 1 and 2
+          2027-01-04 09:00:25 UTC  [1]  copied automatically from 3
+
+        """,
+    }
+  })
+}
+
+test "a bad log is reported before a clash between jobs" with scenarios {
+  with_sample(() => {
+    write_job("jan", even_quote, log_file(day, "0 visit 1, 60 confirm 1"))
+    backward = log_file(day, "100 visit 1, 160 confirm 1, 150 visit 2")
+    write_job("london", even_quote.replace("EUR", "GBP"), backward)
+    expect run_command("pool jan london")
+      == refused(1, "london/log.jsonl: line 3: its time is earlier than the event before it")
+  })
+}
+
+test "--sentence doesn't take the id of a segment that a split made" with scenarios {
+  log = "0 visit 1, 5 split 1 4 left-half right-half, 30 confirm left-half"
+  with_job(even_quote, log_file(day, log), () => {
+    expect run_command("history quote log --sentence left-half")
+      == refused(2, `the quote has no sentence "left-half"`)
+  })
+}
