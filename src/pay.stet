@@ -45,13 +45,17 @@ pub spec fn earns_less(fee_units: Int, seconds: Int, benchmark: Benchmark) -> Bo
   fee_units * benchmark.seconds < benchmark.fee.units * seconds
 }
 
+pub spec fn is_underpaid(tally: Tally, benchmark: Benchmark?) -> Bool {
+  benchmark is some(against) and earns_less(tally.fee.units, seconds_in(tally), against)
+}
+
 pub type Verdict = covered | underpaid
 
-// Returns none if there's nothing to judge, or nothing to judge it by.
+// Every verdict that she's shown is decided here. Returns none if there's nothing to judge, or
+// nothing to judge it by.
 pub fn verdict(tally: Tally, benchmark: Benchmark?) -> Verdict? {
   claim (result is none) == (benchmark is none or (tally.words == 0 and seconds_in(tally) == 0))
-  claim (result == :underpaid)
-    == (benchmark is some(against) and earns_less(tally.fee.units, seconds_in(tally), against))
+  claim (result == :underpaid) == is_underpaid(tally, benchmark)
 
   against = try benchmark
   if tally.is_empty() { return none }

@@ -2,7 +2,7 @@
 import printf { replace_control_chars }
 import ./display { clock, number_table, percent_text, rate_text }
 import ./ledger { Work }
-import ./pay { Benchmark, HourlyRate, earns_less, is_benchmark, is_needed }
+import ./pay { Benchmark, HourlyRate, is_benchmark, is_needed, is_underpaid }
 import ./quote { Band, Percent, Quote }
 import ./stopwatch { Glances, Seconds }
 import ./tally {
@@ -55,10 +55,6 @@ pub fn per_hour_cell(tally: Tally) -> Text {
   pay.per_hour(tally.fee, tally.times.total()).map(rate => rate.text().with_commas()) else blank
 }
 
-spec fn is_underpaid(tally: Tally, benchmark: Benchmark?) -> Bool {
-  benchmark is some(against) and earns_less(tally.fee.units, seconds_in(tally), against)
-}
-
 // Returns the cells under "Short by" and "Verdict".
 fn verdict_cells(tally: Tally, benchmark: Benchmark?) -> List<Text> {
   claim if succeeds {
@@ -70,9 +66,14 @@ fn verdict_cells(tally: Tally, benchmark: Benchmark?) -> List<Text> {
   claim if succeeds and tally.words == 0 and seconds_in(tally) == 0 { result[1] == blank }
 
   against = benchmark else return [blank, blank]
-  if tally.is_empty() { return [blank, blank] }
-  shortfall = against.shortfall(tally.fee, tally.times.total())
-  if shortfall > 0 { [shortfall.text().with_commas(), "UNDERPAID"] } else { [blank, "covered"] }
+  match pay.verdict(tally, against) {
+    none => [blank, blank]
+    some(:covered) => [blank, "covered"]
+    some(:underpaid) => {
+      shortfall = against.shortfall(tally.fee, tally.times.total())
+      [shortfall.text().with_commas(), "UNDERPAID"]
+    }
+  }
 }
 
 pub fn pay_table(rows: [Row], benchmark: Benchmark?) -> Text {
@@ -116,23 +117,19 @@ pub data Finding { band: Size, needed: i128? }
 
 // Returns a finding for each band that's underpaid, given a tally for each band.
 fn findings(tallies: [Tally], benchmark: Benchmark) -> List<Finding> {
-  claim if succeeds {
-    result.map(finding => Int(finding.band))
-      == range_list(0, tallies.size).filter(band => is_underpaid(tallies[band], benchmark))
-  }
+  claim result.map(finding => Int(finding.band))
+    == range_list(0, tallies.size).filter(band => is_underpaid(tallies[band], benchmark))
 
-  claim if succeeds {
-    every finding in result {
-      finding.band < tallies.size and match finding.needed {
-        some(needed) => is_needed(needed, tallies[finding.band], benchmark)
-        none => tallies[finding.band].full_price == 0
-      }
+  claim every finding in result {
+    finding.band < tallies.size and match finding.needed {
+      some(needed) => is_needed(needed, tallies[finding.band], benchmark)
+      none => tallies[finding.band].full_price == 0
     }
   }
 
   var found = List<Finding>()
   for band, tally in tallies {
-    if benchmark.shortfall(tally.fee, tally.times.total()) > 0 {
+    if pay.verdict(tally, benchmark) == :underpaid {
       found.push(Finding { band, needed: benchmark.break_even_percent(tally) })
     }
   }
