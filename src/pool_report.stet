@@ -1,10 +1,13 @@
 // The report on several jobs together.
 import printf { replace_control_chars }
+import ./caveats { Caveats }
 import ./display { clock, number_table, percent_text, rate_text }
+import ./findings
 import ./pay { HourlyRate, Verdict, is_benchmark }
 import ./pool { Job, is_listed, is_pooled }
 import ./quote { Band }
-import ./report { Caveats, Row }
+import ./report
+import ./tables { Row }
 import ./tally { Progress, Tally, all_seconds, all_words, at_full_rate, seconds_in }
 
 fn jobs_table(jobs: [Job]) -> Text {
@@ -16,8 +19,8 @@ fn jobs_table(jobs: [Job]) -> Text {
       rate_text(job.quote.word_rate),
       finished.words.with_commas(),
       clock(finished.times.total()),
-      report.fee_cell(finished),
-      report.per_hour_cell(finished),
+      tables.fee_cell(finished),
+      tables.per_hour_cell(finished),
     ])
   }
 
@@ -130,7 +133,7 @@ pub fn render(jobs: [Job], hourly: HourlyRate?) -> Text {
 
   // The verdicts are about the pooled bands, and the benchmark is her own rate, or else what the
   // bands that pay 100% earned.
-  claim before report.pay_table(judged, against) {
+  claim before tables.pay_table(judged, against) {
     last pool_rows(_, listed, figures) returned made
       and judged == made
       and are_pooled(listed, figures, jobs)
@@ -144,13 +147,13 @@ pub fn render(jobs: [Job], hourly: HourlyRate?) -> Text {
   }
 
   // The time table has the same rows, and the findings the same tallies and benchmark.
-  claim before report.time_table(shown, _) {
+  claim before tables.time_table(shown, _) {
     last pool_rows(_, _, _) returned made and shown == made
   }
 
-  claim before report.findings(judged, against) {
+  claim before findings.find_underpaid(judged, against) {
     (last pool_rows(_, _, figures) returned _ and judged == figures)
-      and (last report.pay_table(_, used) returned _ and used == against)
+      and (last tables.pay_table(_, used) returned _ and used == against)
       and any each in judged { each.words > 0 or seconds_in(each) > 0 }
   }
 
@@ -167,9 +170,9 @@ pub fn render(jobs: [Job], hourly: HourlyRate?) -> Text {
   currency = replace_control_chars(jobs[0].quote.currency)
   sections: List<Text> = [
     "Jobs (finished sentences only)\n" + jobs_table(jobs),
-    report.time_heading + report.time_table(rows, full_rate),
-    "Pay (in {currency}, at each job's own word rate)\n" + report.pay_table(rows, benchmark),
-    report.conclusion(
+    tables.time_heading + tables.time_table(rows, full_rate),
+    "Pay (in {currency}, at each job's own word rate)\n" + tables.pay_table(rows, benchmark),
+    findings.conclusion(
       tallies,
       benchmark,
       is_own_rate: hourly is not none,
