@@ -6,7 +6,7 @@ import ./findings
 import ./pay { HourlyRate, Verdict, is_benchmark }
 import ./pool { Job, is_listed, is_pooled }
 import ./quote { Band }
-import ./report
+import ./summary { Labels, Summary }
 import ./tables { Row }
 import ./tally { Progress, Tally, all_seconds, all_words, at_full_rate, seconds_in }
 
@@ -84,36 +84,6 @@ proof fn progress_divides_jobs(jobs: [Job]) {
   }
 }
 
-// `tallies` has each band's finished sentences.
-fn pool_rows(jobs: [Job], bands: [Band], tallies: [Tally]) -> List<Row> {
-  proved require tallies.size == bands.size
-  proved require is_total(
-    tallies.sum(each => each.words),
-    tallies.sum(each => seconds_in(each)),
-    jobs,
-    :finished,
-  )
-  claim are_pool_rows(result, jobs, tallies)
-
-  names = row_names(bands)
-  var rows = List<Row>()
-  for at, band in bands {
-    invariant rows.size == at
-      and every done, row in rows { row.is_judged and row.tally == tallies[done] }
-
-    rows.push(Row { name: names[at], pays: band.pays_percent, tally: tallies[at] })
-  }
-
-  proof progress_divides_jobs(jobs)
-  finished = tally.combine(tallies)
-  if jobs.all(job => job.work.unfinished.is_empty()) {
-    return rows + [Row { name: "All jobs", tally: finished }]
-  }
-
-  unfinished = tally.combine(pool.by_band(jobs, :unfinished).values())
-  rows + report.progress_rows(finished, unfinished, "All jobs")
-}
-
 // Returns the end of a band's finding, given its verdict in each job where it has one.
 fn job_count(verdicts: [Verdict]) -> Text {
   underpaid = verdicts.count(verdict => verdict == :underpaid)
@@ -127,6 +97,25 @@ spec fn are_pooled(bands: [Band], tallies: [Tally], jobs: [Job]) -> Bool {
     and every at, band in bands { is_pooled(tallies[at], band, jobs, :finished) }
 }
 
+fn summarize(jobs: [Job]) -> Summary {
+  var caveats = Caveats {}
+  for job in jobs { caveats.add(job.work) }
+
+  var unfinished: Tally? = none
+  if jobs.any(job => not job.work.unfinished.is_empty()) {
+    unfinished = tally.combine(pool.by_band(jobs, :unfinished).values())
+  }
+
+  pooled = pool.by_band(jobs, :finished)
+  Summary {
+    bands: pooled.keys(),
+    finished: pooled.values(),
+    unfinished,
+    is_any_finished: jobs.any(job => tally.is_any_finished(job.quote, job.work)),
+    caveats,
+  }
+}
+
 // The jobs all have to be in one currency.
 pub fn render(jobs: [Job], hourly: HourlyRate?) -> Text {
   require not jobs.is_empty()
@@ -134,55 +123,39 @@ pub fn render(jobs: [Job], hourly: HourlyRate?) -> Text {
   // The verdicts are about the pooled bands, and the benchmark is her own rate, or else what the
   // bands that pay 100% earned.
   claim before tables.pay_table(judged, against) {
-    last pool_rows(_, listed, figures) returned made
-      and judged == made
-      and are_pooled(listed, figures, jobs)
-      and are_pool_rows(judged, jobs, figures)
+    (last Summary.rows(_, _) returned made and judged == made)
+      and last summarize(_) returned pooled
+      and are_pooled(pooled.bands, pooled.finished, jobs)
+      and are_pool_rows(judged, jobs, pooled.finished)
       and is_benchmark(
         against,
         hourly,
-        at_full_rate(listed, band => figures[band].fee.units),
-        at_full_rate(listed, band => seconds_in(figures[band])),
+        at_full_rate(pooled.bands, band => pooled.finished[band].fee.units),
+        at_full_rate(pooled.bands, band => seconds_in(pooled.finished[band])),
       )
   }
 
   // The time table has the same rows, and the findings the same tallies and benchmark.
   claim before tables.time_table(shown, _) {
-    last pool_rows(_, _, _) returned made and shown == made
+    last Summary.rows(_, _) returned made and shown == made
   }
 
   claim before findings.find_underpaid(judged, against) {
-    (last pool_rows(_, _, figures) returned _ and judged == figures)
+    (last summarize(_) returned pooled and judged == pooled.finished)
       and (last tables.pay_table(_, used) returned _ and used == against)
       and any each in judged { each.words > 0 or seconds_in(each) > 0 }
   }
 
-  pooled = pool.by_band(jobs, :finished)
-  bands = pooled.keys()
-  tallies = pooled.values()
-  full_rate = tally.full_rate(bands, tallies)
-  benchmark = pay.benchmark(hourly, full_rate)
-  rows = pool_rows(jobs, bands, tallies)
-  verdicts = pool.verdicts(jobs, hourly)
-  var caveats = Caveats {}
-  for job in jobs { caveats.add(job.work) }
-
+  pooled = summarize(jobs)
   currency = replace_control_chars(jobs[0].quote.currency)
-  sections: List<Text> = [
-    "Jobs (finished sentences only)\n" + jobs_table(jobs),
-    tables.time_heading + tables.time_table(rows, full_rate),
-    "Pay (in {currency}, at each job's own word rate)\n" + tables.pay_table(rows, benchmark),
-    findings.conclusion(
-      tallies,
-      benchmark,
-      is_own_rate: hourly is not none,
-      has_finished: jobs.any(job => report.is_any_finished(job.quote, job.work)),
-      describe: finding => {
-        ending = verdicts.get(bands[finding.band]).map(each => job_count(each)) else ""
-        finding.sentence(bands) + ending
-      },
-    ),
-    caveats.notes(),
-  ]
-  sections.filter(section => not section.is_empty()).join("\n")
+  labels = Labels {
+    bands: row_names(pooled.bands),
+    total: "All jobs",
+    pay_heading: "Pay (in {currency}, at each job's own word rate)",
+  }
+
+  proof progress_divides_jobs(jobs)
+  verdicts = pool.verdicts(jobs, hourly)
+  judged = pooled.render(labels, hourly, band => verdicts.get(band).map(job_count) else "")
+  "Jobs (finished sentences only)\n{jobs_table(jobs)}\n{judged}"
 }

@@ -6,6 +6,7 @@ import ./findings
 import ./ledger { Work }
 import ./pay { Benchmark, HourlyRate, is_benchmark }
 import ./quote { Quote }
+import ./summary { Labels, Summary, are_rows_of }
 import ./tables { Row }
 import ./tally {
   Progress, Tally, all_seconds, all_words, are_band_tallies, at_full_rate, band_fee, band_seconds,
@@ -71,48 +72,43 @@ spec fn has_everything_once(rows: [Row], quote: Quote, work: Work) -> Bool {
     and rows[..bands].sum(row => row.tally.fee.units) + rest.fee.units == whole.fee.units
 }
 
-// Returns the rows that end both tables while any sentence is unfinished.
-pub fn progress_rows(finished: Tally, unfinished: Tally, last_name: Str) -> List<Row> {
-  [
-    Row { name: "Finished", tally: finished },
-    Row { name: "Unfinished", tally: unfinished, is_judged: false },
-    Row { name: last_name, tally: tally.combine([finished, unfinished]), is_judged: false },
-  ]
+spec fn is_job_summary(summary: Summary, quote: Quote, work: Work) -> Bool {
+  summary.bands == quote.bands
+    and are_band_tallies(summary.finished, quote, work, :finished)
+    and summary.finished.sum(each => each.words) == all_words(quote, work, :finished)
+    and summary.finished.sum(each => seconds_in(each)) == all_seconds(work, :finished)
+    and (summary.unfinished is none) == work.unfinished.is_empty()
+    and if summary.unfinished is some(rest) { is_total(rest, quote, work, :unfinished) }
 }
 
-// `tallies` has each band's finished sentences.
-fn job_rows(quote: Quote, work: Work, tallies: [Tally]) -> List<Row> {
-  proved require are_band_tallies(tallies, quote, work, :finished)
-  proved require tallies.sum(each => each.words) == all_words(quote, work, :finished)
-  proved require tallies.sum(each => seconds_in(each)) == all_seconds(work, :finished)
-  claim are_job_rows(result, quote, work)
-  claim has_everything_once(result, quote, work)
+proof fn summary_has_job_rows(rows: [Row], job: Summary, labels: Labels, quote: Quote, work: Work) {
+  require is_job_summary(job, quote, work) and are_rows_of(rows, job, labels)
+  require labels.total == "Whole job"
+  require every at, band in quote.bands { labels.bands.get(at) == band.name }
+  claim are_job_rows(rows, quote, work)
+  claim has_everything_once(rows, quote, work)
 
-  var rows = List<Row>()
-  for at, band in quote.bands {
-    invariant rows.size == at and every done, row in rows {
-      row.is_judged and row.name == quote.bands[done].name and row.tally == tallies[done]
-    }
-
-    rows.push(Row { name: band.name, pays: band.pays_percent, tally: tallies[at] })
-  }
-
-  proof tally.progress_divides_job(quote, work)
-  finished = tally.combine(tallies)
-  prove is_total(finished, quote, work, :finished)
-  if work.unfinished.is_empty() { return rows + [Row { name: "Whole job", tally: finished }] }
-
-  unfinished = tally.combine(tally.by_band(quote, work, :unfinished))
-  prove is_total(unfinished, quote, work, :unfinished)
-  rows + progress_rows(finished, unfinished, "Whole job")
+  tally.progress_divides_job(quote, work)
 }
 
-pub fn is_any_finished(quote: Quote, work: Work) -> Bool {
-  for sentence in 0..quote.sentences.size {
-    if not work.unfinished.has(sentence) { return true }
+fn summarize(quote: Quote, work: Work) -> Summary {
+  claim is_job_summary(result, quote, work)
+
+  var caveats = Caveats {}
+  caveats.add(work)
+
+  var unfinished: Tally? = none
+  if not work.unfinished.is_empty() {
+    unfinished = tally.combine(tally.by_band(quote, work, :unfinished))
   }
 
-  false
+  Summary {
+    bands: quote.bands,
+    finished: tally.by_band(quote, work, :finished),
+    unfinished,
+    is_any_finished: tally.is_any_finished(quote, work),
+    caveats,
+  }
 }
 
 pub fn render(quote: Quote, work: Work, hourly: HourlyRate?) -> Text {
@@ -143,25 +139,21 @@ pub fn render(quote: Quote, work: Work, hourly: HourlyRate?) -> Text {
       and is_job_benchmark(against, quote, work, hourly)
   }
 
-  tallies = tally.by_band(quote, work, :finished)
-  full_rate = tally.full_rate(quote.bands, tallies)
-  benchmark = pay.benchmark(hourly, full_rate)
-  rows = job_rows(quote, work, tallies)
-  var caveats = Caveats {}
-  caveats.add(work)
-
   rate = "{rate_text(quote.word_rate)} {replace_control_chars(quote.currency)}"
-  sections: List<Text> = [
-    tables.time_heading + tables.time_table(rows, full_rate),
-    "Pay (the full rate is {rate} a word)\n" + tables.pay_table(rows, benchmark),
-    findings.conclusion(
-      tallies,
-      benchmark,
-      is_own_rate: hourly is not none,
-      has_finished: is_any_finished(quote, work),
-      describe: finding => finding.sentence(quote.bands),
-    ),
-    caveats.notes(),
-  ]
-  sections.filter(section => not section.is_empty()).join("\n")
+  labels = Labels {
+    bands: quote.bands.map(band => Text(band.name)),
+    total: "Whole job",
+    pay_heading: "Pay (the full rate is {rate} a word)",
+  }
+
+  job = summarize(quote, work)
+  prove every rows: List<Row> {
+    if are_rows_of(rows, job, labels) {
+      are_job_rows(rows, quote, work) and has_everything_once(rows, quote, work)
+    }
+  } by {
+    summary_has_job_rows(rows, job, labels, quote, work)
+  }
+
+  job.render(labels, hourly, ending: _ => "")
 }

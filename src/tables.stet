@@ -19,8 +19,6 @@ fn pace_cells(tally: Tally, full_rate: Tally) -> List<Text> {
   ]
 }
 
-pub const time_heading = "Time (effort is time per word, where full-rate sentences are 100%)\n"
-
 pub fn time_table(rows: [Row], full_rate: Tally) -> Text {
   var lines: List<List<Text>> = [
     ["Band", "Words", "Drafting", "Review", "Repair", "Total", "Per word", "Effort"],

@@ -112,6 +112,14 @@ fn progress_of(work: Work, sentence: Size) -> Progress {
   if work.unfinished.has(sentence) { :unfinished } else { :finished }
 }
 
+pub fn is_any_finished(quote: Quote, work: Work) -> Bool {
+  for sentence in 0..quote.sentences.size {
+    if not work.unfinished.has(sentence) { return true }
+  }
+
+  false
+}
+
 // Returns a tally for each of the quote's bands, in order, of the sentences that have this
 // progress.
 pub fn by_band(quote: Quote, work: Work, progress: Progress) -> List<Tally> {
