@@ -133,20 +133,13 @@ fn Ledger.move(edit self, event: Event, take next: Visit?) {
     event.action is :leave
   }
 
-  is_glance = @stopwatch.is_glance_ended_by(event)
-  seconds = @stopwatch.observe(event)
-  if not is_glance and edit @visit is some(ended) {
-    ended.seconds += seconds
+  pause = @stopwatch.observe(event)
+  if not pause.was_glance and edit @visit is some(ended) {
+    ended.seconds += pause.worked
     @charges.append(ended.charges())
   }
 
   @visit = next
-}
-
-// Describes a split or a merge that happens now.
-fn Ledger.reshaping_at(self, at: Moment) -> Reshaping {
-  seconds = (@visit?.seconds else 0) + @stopwatch.pause_so_far(at)
-  Reshaping { event_number: @event_count, at, seconds }
 }
 
 // Notes an edit or a confirmation. An editor needn't log a visit when the segment that she's in is
@@ -155,10 +148,10 @@ fn Ledger.reshaping_at(self, at: Moment) -> Reshaping {
 fn Ledger.work_in(edit self, id: Str, event: Event) {
   proved require event.action is :edit_text(_) | :confirm(_)
 
-  seconds = @stopwatch.observe(event)
-  if edit @visit is some(current) { current.seconds += seconds }
-
   segment = @document.segment(id)
+  pause = @stopwatch.observe(event)
+  if edit @visit is some(current) { current.seconds += pause.worked }
+
   if @visit is some(visit) and visit.became.get(id) is some(made) {
     since: Seconds = visit.seconds - made.seconds
     @charges.append(Visit { ..visit, seconds: made.seconds }.charges())
@@ -171,6 +164,22 @@ fn Ledger.work_in(edit self, id: Str, event: Event) {
   } else {
     @unvisited_actions += 1
   }
+}
+
+// Splits or merges segments, and tells any visit that's under way which ids have replaced which.
+fn Ledger.reshape(edit self, event: Event) {
+  var replaced = List<Text>(), made = List<Text>()
+  if event.action is :split(split) {
+    @document.split(split)
+    (replaced, made) = ([split.segment], [split.left, split.right])
+  } else if event.action is :merge(merge) {
+    @document.merge(merge)
+    (replaced, made) = ([merge.left, merge.right], [merge.into])
+  }
+
+  edit visit = @visit else return
+  seconds = visit.seconds + @stopwatch.pause_so_far(event.at)
+  visit.follow(replaced, made, Reshaping { event_number: @event_count, at: event.at, seconds })
 }
 
 fn mark_as_copied(edit segment: Segment) {
@@ -318,20 +327,7 @@ pub fn Ledger.apply(edit self, event: Event) {
     }
     :suggestion(suggestion) => _ = @document.segment(suggestion.segment)
     :auto_copy(auto_copy) => @receive_copy(auto_copy)
-    :split(split) => {
-      reshaping = @reshaping_at(event.at)
-      @document.split(split)
-      if edit @visit is some(visit) {
-        visit.follow([split.segment], [split.left, split.right], reshaping)
-      }
-    }
-    :merge(merge) => {
-      reshaping = @reshaping_at(event.at)
-      @document.merge(merge)
-      if edit @visit is some(visit) {
-        visit.follow([merge.left, merge.right], [merge.into], reshaping)
-      }
-    }
+    :split(_) | :merge(_) => @reshape(event)
   }
 }
 

@@ -81,7 +81,7 @@ pub spec fn ends_glance(event: Event, stopwatch: Stopwatch) -> Bool {
 
 // Says whether this event ends a visit that was only a glance. With no edit or confirmation in it,
 // a glance is a single pause. It's measured in full, whatever the idle limit or a cut leaves of it.
-pub fn Stopwatch.is_glance_ended_by(self, event: Event) -> Bool {
+fn Stopwatch.is_glance_ended_by(self, event: Event) -> Bool {
   limit = @glance_limit else return false
   arrival = @last_action else return false
   @has_just_arrived
@@ -89,13 +89,16 @@ pub fn Stopwatch.is_glance_ended_by(self, event: Event) -> Bool {
     and event.at.seconds() - arrival.seconds() <= limit
 }
 
-// Returns the seconds that this event shows her to have worked since her last action. Events have
-// to come in order of time.
-pub fn Stopwatch.observe(edit self, event: Event) -> Seconds {
-  claim @worked == old @worked + result
-  claim result <= @idle_limit
+// What an event shows about the time since her last action. A glance has no seconds of work.
+pub data Pause { worked: Seconds = 0, was_glance: Bool = false }
+
+// Events have to come in order of time.
+pub fn Stopwatch.observe(edit self, event: Event) -> Pause {
+  claim @worked == old @worked + result.worked
+  claim result.worked <= @idle_limit
+  claim result.was_glance == ends_glance(event, old self)
   claim if event.action is :split(_) | :merge(_) | :auto_copy(_) | :suggestion(_) {
-    result == 0 and self == old self
+    result.worked == 0 and self == old self
   }
 
   // A pause lasts until this action, unless it was cut short. It counts in full, up to the limit,
@@ -110,29 +113,31 @@ pub fn Stopwatch.observe(edit self, event: Event) -> Seconds {
       and @cut_at is none
       and @has_just_arrived == (event.action is :visit(_))
       and if ends_glance(event, old self) {
-        result == 0
+        result.worked == 0
           and @lost == old @lost
           and @glances.count == old @glances.count + 1
           and @glances.seconds == old @glances.seconds + counted
       } else {
-        result == counted and @lost == old @lost + uncut - counted and @glances == old @glances
+        result.worked == counted
+          and @lost == old @lost + uncut - counted
+          and @glances == old @glances
       }
   }
 
-  claim if old @last_action is none { result == 0 }
+  claim if old @last_action is none { result.worked == 0 }
   claim (@last_action is none) == match event.action {
     :visit(_) => false
     :leave => true
     else => old @last_action is none
   }
 
-  if not is_timed(event.action) { return 0 }
+  if not is_timed(event.action) { return Pause {} }
   is_glance = @is_glance_ended_by(event)
   @has_just_arrived = event.action is :visit(_)
   end = @cut_at.take() else event.at
   previous = @last_action else {
     if event.action is :visit(_) { @last_action = event.at }
-    return 0
+    return Pause {}
   }
 
   // Each time is cut to a whole second, and not each pause, so that no fractions are lost.
@@ -144,10 +149,10 @@ pub fn Stopwatch.observe(edit self, event: Event) -> Seconds {
   // Nothing is lost by cutting a glance short, since it wouldn't have counted anyway.
   if is_glance {
     @glances.add(Glances { count: 1, seconds: counted })
-    return 0
+    return Pause { was_glance: true }
   }
 
   @worked += counted
   @lost += min(event.at.seconds() - previous.seconds(), @idle_limit) - counted
-  counted
+  Pause { worked: counted }
 }
