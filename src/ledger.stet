@@ -1,9 +1,12 @@
 // Replays the editor's log, and keeps account of where each second of work went.
-import ./document { Document, Segment, Status, can_merge, can_split, is_unfinished, words_in }
-import ./events { Action, AutoCopy, Event, InvalidEvent }
+import ./document { Document, Segment, Status, is_unfinished, words_in }
+import ./events { AutoCopy, Event, InvalidEvent }
+import ./ledger_rules {
+  has_stayed, is_hers, is_refused, is_visit_charged, is_visiting, keeps_its_rule, takes_her_to,
+}
 import ./quote { Quote, quoted_words }
-import ./stopwatch { Glances, Seconds, Stopwatch, ends_glance }
-import ./visits { Charge, Reshaping, Visit, holds, seconds_of }
+import ./stopwatch { Glances, Seconds, Stopwatch }
+import ./visits { Charge, Reshaping, Visit, seconds_of }
 
 pub type Ledger {
   pub readonly document: Document,
@@ -41,58 +44,6 @@ pub data Work {
   glances: Glances,
   unvisited_actions: Int,
   unfinished: Set<Size>,  // sentences with words that are still unconfirmed or under repair
-}
-
-spec fn is_visiting(visit: Visit?, sentence: Int) -> Bool {
-  visit is some(current) and holds(current.segment, sentence)
-}
-
-// Says whether an action takes her to a sentence: she visits a segment that holds it, or she works
-// in one that holds it and that her own segment became.
-spec fn takes_her_to(sentence: Int, action: Action, visit: Visit?, document: Document) -> Bool {
-  match action {
-    :visit(place) => document.segments.get(place.segment) is some(to) and holds(to, sentence)
-    :edit_text(place) | :confirm(place) => document.segments.get(place.segment) is some(to)
-      and holds(to, sentence)
-      and visit is some(current)
-      and current.became.has(place.segment)
-    else => false
-  }
-}
-
-// Says whether `charges` are the `earlier` ones, and then each piece's share of a visit's time.
-spec fn is_visit_charged(charges: [Charge], earlier: List<Charge>, visit: Visit?) -> Bool {
-  seconds = charges.sum(charge => charge.seconds) - earlier.sum(charge => charge.seconds)
-  visit is some(ended)
-    and seconds >= 0
-    and charges == earlier + Visit { ..ended, seconds }.charges()
-}
-
-spec fn has_same_words(segment: Segment, other: Segment) -> Bool {
-  segment.pieces.size == other.pieces.size and every at, piece in segment.pieces {
-    piece.sentence == other.pieces[at].sentence and piece.words == other.pieces[at].words
-  }
-}
-
-// Says whether an id stands for the segment that she's visiting, or else for one that it became.
-spec fn is_hers(id: Text, visit: Visit) -> Bool {
-  if visit.became.is_empty() { id == visit.id } else { visit.became.has(id) }
-}
-
-spec fn replaced_by(action: Action) -> List<Text> {
-  match action {
-    :split(split) => [split.segment]
-    :merge(merge) => [merge.left, merge.right]
-    else => []
-  }
-}
-
-spec fn made_by(action: Action) -> List<Text> {
-  match action {
-    :split(split) => [split.left, split.right]
-    :merge(merge) => [merge.into]
-    else => []
-  }
 }
 
 // Only a claim calls this, since a claim can't call a method that edits.
@@ -168,6 +119,9 @@ fn Ledger.work_in(edit self, id: Str, event: Event) {
 
 // Splits or merges segments, and tells any visit that's under way which ids have replaced which.
 fn Ledger.reshape(edit self, event: Event) {
+  proved require event.action is :split(_) | :merge(_)
+  claim if succeeds { has_stayed(event, old self, self) }
+
   var replaced = List<Text>(), made = List<Text>()
   if event.action is :split(split) {
     @document.split(split)
@@ -201,110 +155,23 @@ fn Ledger.receive_copy(edit self, auto_copy: AutoCopy) {
   }
 }
 
-spec fn is_possible(action: Action, document: Document) -> Bool {
-  match action {
-    :leave => true
-    :visit(place) | :edit_text(place) | :confirm(place) => document.segments.has(place.segment)
-    :suggestion(offer) => document.segments.has(offer.segment)
-    :auto_copy(copied) => copied.from != copied.to
-      and document.segments.has(copied.from)
-      and document.segments.has(copied.to)
-    :split(split) => can_split(document, split)
-    :merge(merge) => can_merge(document, merge)
-  }
-}
-
 pub fn Ledger.apply(edit self, event: Event) {
-  // An event is refused exactly when it's out of order, or couldn't have happened.
-  claim fails
-    == ((old @latest is some(latest) and event.at < latest)
-      or not is_possible(event.action, old @document))
+  claim fails == is_refused(event, old self)
+  claim if succeeds { keeps_its_rule(event, old self, self) }
   claim if succeeds { @latest == event.at }
+  claim if fails { @stopwatch == old @stopwatch and @charges == old @charges }
 
   // Every event is timed in the same way, however the segments have been split or merged.
   claim if succeeds { @stopwatch == after_observing(old @stopwatch, event) }
   claim if old @stopwatch.cut_at is none { @stopwatch.cut_at is none }
 
-  // Splits, merges, copies and suggestions add no time, and move none.
-  claim if event.action is :split(_) | :merge(_) | :auto_copy(_) | :suggestion(_) {
-    @stopwatch == old @stopwatch and @charges == old @charges
-  }
-
-  // Nothing is charged but the visit that was under way, and that's shared by word count.
-  claim @charges == old @charges or is_visit_charged(@charges, old @charges, old @visit)
-
-  // A glance is charged to no sentence, and any other visit is charged when she moves on.
-  claim if ends_glance(event, old @stopwatch) {
-    @charges == old @charges
-  } else if succeeds and event.action is :visit(_) | :leave and old @visit is not none {
-    is_visit_charged(@charges, old @charges, old @visit)
-  }
-
   // A sentence earns time only while she's visiting it, and only her own action takes her there.
   claim every sentence: Int {
     if not is_visiting(old @visit, sentence) {
       seconds_of(@charges, sentence) == seconds_of(old @charges, sentence)
-    }
-  }
-
-  claim every sentence: Int {
-    if is_visiting(@visit, sentence) and not is_visiting(old @visit, sentence) {
-      takes_her_to(sentence, event.action, old @visit, old @document)
-    }
-  }
-
-  // A visit takes her to that segment alone, so she stops visiting whatever she was in before.
-  claim if succeeds and event.action is :visit(place) {
-    @visit is some(now) and (old @document).segments.get(place.segment) == now.segment
-  }
-
-  claim if succeeds and event.action is :leave { @visit is none }
-
-  // A visit keeps the words that share its time, unless she has gone on to a whole segment.
-  claim if succeeds and old @visit is some(before) and @visit is some(now) {
-    has_same_words(now.segment, before.segment)
-      or (event.action is :visit(place) | :edit_text(place) | :confirm(place)
-        and (old @document).segments.get(place.segment) == now.segment)
-  }
-
-  // A segment that she visits gets none of the time from before she arrived.
-  claim if succeeds and event.action is :visit(place) {
-    @visit is some(now) and now.id == place.segment and now.seconds == 0 and now.became.is_empty()
-  }
-
-  // Her edit or confirmation begins a visit exactly when it's in something that her segment became.
-  // That visit has the time since the segment was made.
-  claim if succeeds and event.action is :edit_text(place) | :confirm(place) {
-    if old @visit is some(before) and @visit is some(now) {
-      so_far = before.seconds + @stopwatch.worked - old @stopwatch.worked
-      if before.became.get(place.segment) is some(made) {
-        now.id == place.segment
-          and (old @document).segments.get(place.segment) == now.segment
-          and now.seconds == so_far - made.seconds
-          and now.became.is_empty()
-      } else {
-        now.id == before.id
-          and now.segment == before.segment
-          and now.seconds == so_far
-          and now.became == before.became
-      }
-    }
-  }
-
-  // What her segment became is whatever a chain of splits and merges has made from it, and nothing
-  // else. Each notes how long the visit had lasted when it was made.
-  claim if succeeds and event.action is :split(_) | :merge(_) | :auto_copy(_) | :suggestion(_) {
-    if old @visit is some(before) and @visit is some(now) {
-      is_reshaped = any id in replaced_by(event.action) { is_hers(id, before) }
-      now.id == before.id and every id: Text {
-        if is_reshaped and made_by(event.action).has(id) {
-          now.became.get(id)?.seconds == now.seconds + @stopwatch.pause_so_far(event.at)
-        } else if is_reshaped and replaced_by(event.action).has(id) {
-          not now.became.has(id)
-        } else {
-          now.became.get(id) == before.became.get(id)
+        and if is_visiting(@visit, sentence) {
+          takes_her_to(sentence, event.action, old @visit, old @document)
         }
-      }
     }
   }
 

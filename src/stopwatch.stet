@@ -33,11 +33,14 @@ pub spec fn is_as_of(stopwatch: Stopwatch, now: Moment) -> Bool {
   (stopwatch.last_action else end) <= end <= now
 }
 
-// The seconds worked or spent in glances by `now`, including what the pause that's under way will
-// count for so far.
+// What the pause that's under way will count for so far.
+pub spec fn counted_by(stopwatch: Stopwatch, now: Moment) -> Int {
+  min(seconds_since(stopwatch.last_action, stopwatch.cut_at else now), stopwatch.idle_limit)
+}
+
+// The seconds worked or spent in glances by `now`, including those of the pause that's under way.
 pub spec fn earned_by(stopwatch: Stopwatch, now: Moment) -> Int {
-  pause = seconds_since(stopwatch.last_action, stopwatch.cut_at else now)
-  stopwatch.worked + stopwatch.glances.seconds + min(pause, stopwatch.idle_limit)
+  stopwatch.worked + stopwatch.glances.seconds + counted_by(stopwatch, now)
 }
 
 pub fn Stopwatch.new(idle_limit: Seconds, glance_limit: Seconds? = none) -> Stopwatch {
