@@ -1,7 +1,8 @@
-// Quotes and logs for the other tests to share.
+// Quotes, logs and helpers for the other tests to share.
 import json
 import time
 import ./events { Action, AutoCopy, Event, InSegment, Merge, Split, Suggestion }
+import ./folders { Folder }
 import ./ledger { Ledger, Work }
 import ./quote { Percent, Quote, Rate }
 import ./similarity { Similarity }
@@ -19,9 +20,11 @@ pub fn quote_file(bands: [(Str, Percent)], sentences: [(Int, Str)], rate: Rate =
   "\{\"currency\":\"EUR\",\"word_rate\":{rate},\"bands\":[{listed}],\"sentences\":[{entries.join(",")}]}"
 }
 
-// Returns such a quote, with the bands "new" (100%) and "fuzzy" (50%).
+pub const usual_bands: List<(Str, Percent)> = [("new", 100), ("fuzzy", 50)]
+
+// Returns such a quote, with the usual bands.
 pub fn quote_of(sentences: [(Int, Str)]) -> Quote {
-  quote.parse(quote_file([("new", 100), ("fuzzy", 50)], sentences))
+  quote.parse(quote_file(usual_bands, sentences))
 }
 
 // Reads an event in shorthand, such as "30 split 1 4 a b", whose first word is a time in seconds.
@@ -71,3 +74,15 @@ pub fn work_of(job: Quote, log: Str, idle_limit: Int = 300, glance_limit: Second
   for event in events_of(log) { ledger.apply(event) }
   ledger.finish()
 }
+
+// Returns a job's folder, given its quote file and its events in shorthand.
+pub fn folder_of(name: Str, quoted: Str, log: Str) -> Folder {
+  Folder { name, quote: quote.parse(quoted), events: events_of(log) }
+}
+
+// Returns the lines of some output with no indent, and with one space between columns.
+pub fn squeezed_lines(output: Str) -> List<Text> {
+  output.lines().map(line => line.words().list().join(" "))
+}
+
+pub fn squeezed(output: Str) -> Text { squeezed_lines(output).join("\n") }

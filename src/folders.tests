@@ -1,12 +1,8 @@
-import ./fixtures { events_of, quote_file }
+import ./fixtures { folder_of, quote_file, usual_bands }
 import ./quote { Percent }
 
-const quoted = quote_file([("new", 100), ("fuzzy", 50)], [(10, "new"), (20, "fuzzy")])
+const quoted = quote_file(usual_bands, [(10, "new"), (20, "fuzzy")])
 const log = "5 suggest 1, 10 visit 1, 20 confirm 1"
-
-fn folder_of(name: Str, source: Str, shorthand: Str) -> Folder {
-  Folder { name, quote: quote.parse(source), events: events_of(shorthand) }
-}
 
 // Checks the job above, and then another one.
 fn check_with(source: Str, shorthand: Str) {

@@ -1,4 +1,4 @@
-import ./fixtures { event_of, quote_file, quote_of, work_of }
+import ./fixtures { event_of, quote_file, quote_of, squeezed_lines, work_of }
 import ./quote
 
 // Returns the lines of a sentence's history, after its title and without their dates.
@@ -14,8 +14,8 @@ fn story(
     history.record(ledger, event)
   }
 
-  lines = history.render(job, ledger.finish(), [sentence]).lines()
-  lines[1..].map(line => line.replace("1970-01-01 ", "").words().list().join(" "))
+  lines = squeezed_lines(history.render(job, ledger.finish(), [sentence]))
+  lines[1..].map(line => line.replace("1970-01-01 ", ""))
 }
 
 test "a sentence that's in two pieces has one entry for each event" {

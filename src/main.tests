@@ -1,7 +1,6 @@
 // These tests run the real main on a simulated machine.
 import server/scenarios { CommandResult, run_command, write_file }
-import ./fixtures { log_file, quote_file }
-import ./quote { Percent }
+import ./fixtures { log_file, quote_file, squeezed, usual_bands }
 
 const sample_quote: [u8] = embed "../sample/quote.json"
 const sample_log: [u8] = embed "../sample/log.jsonl"
@@ -71,17 +70,13 @@ test "the history counts a pause as the report does" with scenarios {
     write_file("log", long_pause)
     (option, time) = each(("", "5:00"), ("--idle 30s", "0:30"), ("--idle 1h", "10:00"))
     expect run_command("history quote log {option}").stdout.contains("  Drafting {time}, ")
-    expect run_command("report quote log {option}").stdout
-      .words()
-      .list()
-      .join(" ")
-      .contains(" new 14 {time} ")
+    expect squeezed(run_command("report quote log {option}").stdout).contains("\nnew 14 {time} ")
   })
 }
 
 test "a similarity with more than two places is shown to the nearest hundredth" with scenarios {
   with_sample(() => {
-    write_file("quote", quote_file([("new", 100), ("fuzzy", 50)], [(10, "new"), (20, "fuzzy")]))
+    write_file("quote", quote_file(usual_bands, [(10, "new"), (20, "fuzzy")]))
     write_file("log", many_places)
     expect run_command("history quote log --sentence 2") == CommandResult {
       stdout: """
@@ -187,7 +182,6 @@ test "a pool's shortfall that can't be held exits with 1" with scenarios {
   })
 }
 
-const usual_bands: List<(Str, Percent)> = [("new", 100), ("fuzzy", 50)]
 const small_quote = quote_file(usual_bands, [(10, "new"), (20, "fuzzy")])
 const dearer_quote = quote_file(usual_bands, [(20, "new"), (20, "fuzzy")], rate: 0.12)
 const january = log_file("2027-01-04", "0 visit 1, 100 confirm 1, 100 visit 2, 260 confirm 2")

@@ -1,7 +1,7 @@
 // Compares the ledger and the history with a slow model that's written from README.md. The model
 // keeps a record for each word, and has no pieces or spans.
 import random
-import ./fixtures { event_of, events_of, quote_of, work_of }
+import ./fixtures { event_of, events_of, quote_of, squeezed_lines, work_of }
 import ./folders { Folder }
 import ./history { History }
 import ./ledger { Ledger, Work }
@@ -406,8 +406,8 @@ fn expect_same_segments(session: Session) {
 fn expect_same_history(session: Session, glance_limit: Seconds? = none) {
   Played { model, job, ledger, history } = play(session, glance_limit)
   for sentence in 0..job.sentences.size {
-    lines = history.render(job, ledger.finish(), [sentence]).lines()
-    expect lines[1..].map(line => line.words().list().join(" ")) == model.story(sentence)
+    lines = squeezed_lines(history.render(job, ledger.finish(), [sentence]))
+    expect lines[1..] == model.story(sentence)
   }
 }
 
@@ -499,7 +499,7 @@ fn expect_only_glances_left_out(all: Work, kept: Work) {
   expect kept.idle == all.idle and kept.unvisited_actions == all.unvisited_actions
 }
 
-fn expect_same_with_glances(session: Session, limit: GlanceLimit) {
+fn expect_same_with_glance_limit(session: Session, limit: GlanceLimit) {
   expect_same_work(session, limit)
   expect_same_history(session, limit)
   expect_same_time_without_reshaping(session, limit)
@@ -507,11 +507,11 @@ fn expect_same_with_glances(session: Session, limit: GlanceLimit) {
 }
 
 test "glances are left out as the model leaves them out" (session: Session, limit: GlanceLimit) {
-  expect_same_with_glances(session, limit)
+  expect_same_with_glance_limit(session, limit)
 }
 
 test "and so they are from long sessions" (seed: u64, limit: GlanceLimit) {
-  expect_same_with_glances(long_session(seed), limit)
+  expect_same_with_glance_limit(long_session(seed), limit)
 }
 
 // Returns the actions that can cut a pause in one job short, given all the jobs' logs.
@@ -536,11 +536,11 @@ fn expect_same_pooled_work(sessions: [Session], glance_limit: Seconds? = none) {
   })
 
   var ticks = List<Int>()
-  with_glances = switching.replay(folders, idle_limit)
+  with_no_glance_limit = switching.replay(folders, idle_limit)
   for at, job in switching.replay(folders, idle_limit, glance_limit) {
     model = play(sessions[at], glance_limit, others_of(at, folders)).model
     expect_work_of(model, job.work)
-    expect_only_glances_left_out(with_glances[at].work, job.work)
+    expect_only_glances_left_out(with_no_glance_limit[at].work, job.work)
     ticks += model.ticks + model.glances.join([])
 
     // Pooling adds no time to a job, and the last note has all that it takes away.

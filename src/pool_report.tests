@@ -1,17 +1,12 @@
-import ./fixtures { quote_file, work_of }
-import ./quote { Percent, Rate }
-
-const usual_bands: List<(Str, Percent)> = [("new", 100), ("fuzzy", 50)]
+import ./fixtures { quote_file, squeezed, usual_bands, work_of }
+import ./quote { Rate }
 
 fn job_of(folder: Str, quoted: Str, log: Str) -> Job {
   parsed = quote.parse(quoted)
   Job { folder, quote: parsed, work: work_of(parsed, log) }
 }
 
-// Returns the report with each run of spaces cut to one.
-fn report_on(jobs: [Job], hourly: HourlyRate? = none) -> Text {
-  render(jobs, hourly).lines().map(line => line.words().list().join(" ")).join("\n")
-}
+fn report_on(jobs: [Job], hourly: HourlyRate? = none) -> Text { squeezed(render(jobs, hourly)) }
 
 test "a fee is at its own job's rate, and is rounded only when it's printed" {
   jobs = [Rate(0.004), 0.0035].map(rate => {

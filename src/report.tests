@@ -1,11 +1,10 @@
-import ./fixtures { quote_file, quote_of, work_of }
+import ./fixtures { quote_file, quote_of, squeezed, work_of }
 import ./quote
 
-// Returns the report with each run of spaces cut to one, for a new and a fuzzy sentence.
+// Returns the squeezed report on a new and a fuzzy sentence.
 fn report_on(log: Str, fuzzy_words: Int = 10, hourly: HourlyRate? = none) -> Text {
   job = quote_of([(10, "new"), (fuzzy_words, "fuzzy")])
-  lines = render(job, work_of(job, log), hourly).lines().map(line => line.words().list().join(" "))
-  lines.join("\n")
+  squeezed(render(job, work_of(job, log), hourly))
 }
 
 test "half the pay for half the time is covered, and a second more isn't" {

@@ -1,6 +1,6 @@
 // Compares whole reports with a slow model that's written from README.md and NOTES.md. The model
 // finds each rounded figure by counting up to it, and shares no arithmetic with the program.
-import ./fixtures { quote_file }
+import ./fixtures { quote_file, squeezed_lines }
 import ./ledger { Work }
 import ./pool
 import ./pool_report
@@ -284,7 +284,7 @@ fn Request.printed(self) -> List<Text> {
     report.render(jobs[0].quote, jobs[0].work, hourly)
   }
 
-  text.lines().map(line => line.words().list().join(" "))
+  squeezed_lines(text)
 }
 
 fn Request.with_sentences(self, change: fn([Sentence]) -> List<Sentence>) -> Request {
