@@ -34,7 +34,7 @@ test "a job with another id, word count or order of sentences is another job" {
   expect check_with(other, log) succeeds
 }
 
-test "so is one whose log starts at another instant, or hasn't started" {
+test "a job whose log starts at another instant, or hasn't started, is another job" {
   expect check_with(quoted, each("10 visit 1, 20 confirm 1", "")) succeeds
 
   first = folder_of("a", quoted, log)
@@ -42,7 +42,7 @@ test "so is one whose log starts at another instant, or hasn't started" {
   expect check([first, later]) succeeds
 }
 
-test "two empty logs start together" {
+test "two jobs with the same quote and empty logs are the same job" {
   expect check([
     folder_of("a", quoted, ""),
     folder_of("b", quoted, log),

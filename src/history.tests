@@ -50,7 +50,7 @@ test "an id can't send control characters to the terminal" {
   expect not story("0 merge 1 2 \u{1b}[2J").join("").contains("\u{1b}")
 }
 
-test "nor can a band's name" {
+test "a band's name can't send control characters to the terminal" {
   name = `\u001b[2J`
   job = quote.parse(quote_file([(name, 50)], [(10, name)]))
   expect not History.new(job).render(job, work_of(job, "0 leave"), [0]).contains("\u{1b}")

@@ -61,7 +61,7 @@ test "no copy changes a visit's stage once she has edited or confirmed the segme
     == charged_for_visit(earlier, so_far + after_work.filter(each => each != :filled))
 }
 
-test "until then, a copy makes it a visit to a copy, whatever she confirms elsewhere" {
+test "a copy before her work in a segment makes it a visit to a copy, whatever she confirms elsewhere" {
   expect charged_for_visit([], [:confirmed_elsewhere, :filled, :edited]) == "3 repair 9"
 }
 
@@ -136,7 +136,7 @@ test "an edit or a confirmation anywhere in the job makes a short visit work" {
   expect charged(log, glance_limit: 2) == "1 drafting 1"
 }
 
-test "no other event does, and a glance at a merged segment is one glance" {
+test "a glance at a merged segment is one glance, through any suggestion, copy, split or merge" {
   action = each("suggest m", "copy 3 m", "split m 5 a b", "merge m 3 n")
   work = replay("0 merge 1 2 m, 0 visit m, 1 {action}, 2 leave", glance_limit: 2)
   expect work.charges.is_empty() and work.glances == Glances { count: 1, seconds: 2 }
@@ -153,7 +153,7 @@ test "a split or a merge doesn't make a glance of the moment before it" {
     == "1 drafting 1, 1 drafting 10, 2 drafting 30"
 }
 
-test "but a logged visit or leave that ends that moment does" {
+test "the moment before a split or a merge is a glance if a logged visit or leave ends it" {
   expect charged("0 visit 2, 1 split 2 12 a b, 1 visit a, 50 edit a, 60 leave", glance_limit: 2)
     == "2 drafting 59"
   expect charged("0 visit 1, 1 merge 1 2 m, 2 leave", glance_limit: 2) == ""

@@ -412,7 +412,7 @@ test "stepping past a copy doesn't make its band look underpaid" with scenarios 
   })
 }
 
-test "a short visit with an edit or a confirmation counts, and so does a longer one"
+test "--glance keeps a short visit with an edit or a confirmation, and any longer visit"
     with scenarios {
   log = "0 visit 1, 40 edit 1, 57 confirm 1, 57 visit 2, 58 confirm 2, 59 visit 1, "
     + "62 visit 2, 63 edit 2, 63 leave"
@@ -603,7 +603,8 @@ test "work after she moves a boundary goes to the half that she works in" with s
   })
 }
 
-test "so it does in a pool, when a split undoes her merge and brings back both ids" with scenarios {
+test "in a pool, work goes to the half that she's in when a split brings back both merged ids"
+    with scenarios {
   log = "0 visit 1, 60 confirm 1, 60 merge 1 2 m, 60 split m 10 1 2, 90 edit 2, 150 confirm 2"
   with_sample(() => {
     write_job("jan", even_quote, log_file(day, log))
@@ -633,7 +634,8 @@ test "so it does in a pool, when a split undoes her merge and brings back both i
   })
 }
 
-test "so it does after a longer chain of merges and splits" with scenarios {
+test "work after a long chain of merges and splits goes to the segment that she works in"
+    with scenarios {
   log = "0 visit 1, 50 confirm 1, 52 merge 1 2 m, 54 merge m 3 n, 56 split n 10 a b, "
     + "60 split b 10 c d, 90 edit d, 120 confirm d, 120 visit c, 160 confirm c"
   quoted = quote_file(usual_bands, [(10, "new"), (10, "new"), (10, "fuzzy")])
@@ -713,7 +715,7 @@ test "repairing a copy is repair, though she has undone a merge" with scenarios 
   })
 }
 
-test "so it is when she has undone a split" with scenarios {
+test "repairing a copy is repair, though she has undone a split" with scenarios {
   log = "0 visit 1, 100 confirm 1, 100 visit 2, 104 split 2 4 a b, 105 copy 1 a, 105 copy 1 b, "
     + "110 merge a b m, 130 edit m, 140 confirm m"
   with_job(even_quote, log_file(day, log), () => {

@@ -459,7 +459,7 @@ test "each segment holds the words that the model's does" (session: Session) {
 
 test "each sentence's history is the model's" (session: Session) { expect_same_history(session) }
 
-test "the same session with no splits or merges takes as long" (session: Session) {
+test "a session takes as long without its splits and merges" (session: Session) {
   expect_same_time_without_reshaping(session)
 }
 
@@ -467,7 +467,7 @@ test "it makes no difference whether a visit is logged after a split or merge" (
   expect_same_charges_with_every_visit_logged(session)
 }
 
-test "long sessions match the model too" (seed: u64) {
+test "long sessions match the model" (seed: u64) {
   session = long_session(seed)
   expect_same_work(session)
   expect_same_segments(session)
@@ -476,7 +476,7 @@ test "long sessions match the model too" (seed: u64) {
   expect_same_charges_with_every_visit_logged(session)
 }
 
-test "so do sessions with long chains of splits, merges and copies in one visit" (seed: u64) {
+test "long chains of splits, merges and copies in one visit match the model" (seed: u64) {
   var kinds = List<Kind>()
   kinds.extend(Kind.all)
   for _ in 0..3 { kinds.extend([Kind.split, :merge, :auto_copy]) }
@@ -510,7 +510,7 @@ test "glances are left out as the model leaves them out" (session: Session, limi
   expect_same_with_glance_limit(session, limit)
 }
 
-test "and so they are from long sessions" (seed: u64, limit: GlanceLimit) {
+test "long sessions that leave out glances match the model" (seed: u64, limit: GlanceLimit) {
   expect_same_with_glance_limit(long_session(seed), limit)
 }
 
@@ -572,12 +572,19 @@ fn long_sessions(seeds: [u64], has_ties: Bool) -> List<Session> {
   sessions
 }
 
-test "so do long ones, pooled alone or with others" (seeds: [u64; 3], has_ties: Bool) {
+test "long sessions match the model, pooled alone or with others" (
+  seeds: [u64; 3],
+  has_ties: Bool,
+) {
   sessions = long_sessions(seeds, has_ties)
   for count in 1..=3 { expect_same_pooled_work(sessions[..count]) }
 }
 
-test "so do pools that leave out glances" (seeds: [u64; 3], has_ties: Bool, limit: GlanceLimit) {
+test "pools that leave out glances match the model" (
+  seeds: [u64; 3],
+  has_ties: Bool,
+  limit: GlanceLimit,
+) {
   sessions = long_sessions(seeds, has_ties)
   for count in 1..=3 { expect_same_pooled_work(sessions[..count], limit) }
 }

@@ -11,7 +11,7 @@ test "her own rate comes before the full-rate pace" {
   expect benchmark(none, Tally { times: Times { drafting: 5 } }) is none
 }
 
-test "a tie is fair, and a second more isn't" {
+test "a fee that ties with the benchmark has no shortfall, and a second more has one" {
   expect thirty_an_hour.shortfall(5, 600) == 0
   expect thirty_an_hour.shortfall(5, 601) == 0.01
   expect thirty_an_hour.shortfall(5, 900) == 2.5

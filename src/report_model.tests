@@ -302,7 +302,7 @@ test "every figure and verdict in the report matches the model" (job: Job, hourl
   expect_same_report(Request { jobs: [job], hourly })
 }
 
-test "so they do around a tie, whichever bands make up the full rate" {
+test "the report matches the model around a tie, whichever bands make up the full rate" {
   bands: [Pays; 3] = [:full, each(Pays.all), each(Pays.all)]
   sentences: List<Sentence> = [
     Sentence { band: 0, words: 6, times: [30, 6, 0] },
@@ -313,7 +313,10 @@ test "so they do around a tie, whichever bands make up the full rate" {
   expect request.printed() == request.expected()
 }
 
-test "so they do in a pool, whether or not its jobs share bands" (jobs: Jobs, hourly: WholeRate?) {
+test "a pool's report matches the model, whether or not its jobs share bands" (
+  jobs: Jobs,
+  hourly: WholeRate?,
+) {
   expect_same_report(Request { jobs, hourly, is_pool: true })
 
   alike = jobs.map(job => Job { ..job, bands: [:full, :half, jobs[0].bands[2]], first_name: 0 })
@@ -339,7 +342,10 @@ test "the bands are judged as if only the finished sentences had been quoted" (
   expect_only_finished_judged(Request { jobs: [job], hourly })
 }
 
-test "so are a pool's" (jobs: Jobs, hourly: WholeRate?) {
+test "a pool's bands are judged as if only the finished sentences had been quoted" (
+  jobs: Jobs,
+  hourly: WholeRate?,
+) {
   expect_only_finished_judged(Request { jobs, hourly, is_pool: true })
 }
 

@@ -49,14 +49,14 @@ test "a similarity may have any number of places, and shows as the nearest hundr
   for logged in drawn.spellings() { expect nearest.has(shown(logged)) }
 }
 
-test "a negative one is refused, however near to 0 it is" (drawn: Drawn) {
+test "a negative similarity is refused, however near to 0 it is" (drawn: Drawn) {
   for logged in Drawn { ..drawn, rest: drawn.rest + [1] }.spellings() {
     negative = if logged.starts_with(`"`) { `"-` + logged[1..] } else { "-{logged}" }
     expect shown(negative) fails InvalidEvent { reason: `"similarity": can't be negative` }
   }
 }
 
-test "digits that a float would lose still count" {
+test "a similarity's digits count, even those that a float would lose" {
   (logged, expected) = each(
     ("87.334999999999999999999999", "87.33"),
     ("87.335000000000000000000001", "87.34"),

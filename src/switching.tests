@@ -13,12 +13,12 @@ test "a visit, an edit or a confirmation in another job cuts a pause short" {
   expect charged(["0 visit 1, 100 leave", "30 {action}"])[0] == "1: 30"
 }
 
-test "no other event does" {
+test "a leave, a suggestion, a copy, a split or a merge in another job cuts no pause short" {
   action = each("leave", "suggest 1", "copy 1 2", "split 1 5 a b", "merge 1 2 m")
   expect charged(["0 visit 1, 100 leave", "30 {action}"])[0] == "1: 100"
 }
 
-test "her visit stays open, and earns time again from her next edit or confirmation" {
+test "her visit stays open while she's in another job, and earns time again from her next action" {
   first = "0 visit 2, 50 suggest 2, 70 {each("edit", "confirm")} 2, 100 leave"
   expect charged([first, "10 visit 1, 40 leave"]) == ["2: 40", "1: 30"]
 }

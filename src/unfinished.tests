@@ -146,7 +146,7 @@ test "a finished sentence with no words and no time gets no verdict" {
     """
 }
 
-test "one that took time is judged, and without her own rate there's no benchmark" {
+test "a finished sentence with no words is judged if it took time, but sets no benchmark" {
   job = quote_of([(0, "new"), (20, "fuzzy")])
   expect report.render(job, work_of(job, "0 visit 1, 1 confirm 1"), 40)
     .contains("\n  new took time, and has no words to pay for it.\n")
