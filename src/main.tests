@@ -12,6 +12,8 @@ const long_pause = `
   {"at": "2027-01-04T09:10:00Z", "event": "confirm", "segment": "1"}
   `
 
+const endless_pause = long_pause.replace("2027-01-04T09:10", "9000-01-04T09:10")
+
 const many_places = `
   {"at":"2027-01-04T09:00:00Z","event":"visit","segment":"2"}
   {"at":"2027-01-04T09:00:00Z","event":"suggestion","segment":"2","similarity":87.333}
@@ -19,12 +21,23 @@ const many_places = `
   {"at":"2027-01-04T09:00:40Z","event":"confirm","segment":"2"}
   `
 
-fn with_sample(scene: fn()) {
-  scenarios.run(main, autostart: false, () => {
-    write_file("quote", sample_quote)
-    write_file("log", sample_log)
+fn with_machine(scene: fn()) { scenarios.run(main, autostart: false, scene) }
+
+// The machine starts with these two files, named "quote" and "log".
+fn with_job(quoted: [u8], log: [u8], scene: fn()) {
+  with_machine(() => {
+    write_file("quote", quoted)
+    write_file("log", log)
     scene()
   })
+}
+
+fn with_sample(scene: fn()) { with_job(sample_quote, sample_log, scene) }
+
+// Writes a job's folder, for `pool`.
+fn write_job(folder: Str, quoted: [u8], log: [u8]) {
+  write_file("{folder}/quote.json", quoted)
+  write_file("{folder}/log.jsonl", log)
 }
 
 fn refused(exit_code: u8, message: Str) -> CommandResult {
@@ -66,8 +79,7 @@ test "the options set the benchmark and the idle limit" with scenarios {
 }
 
 test "the history counts a pause as the report does" with scenarios {
-  with_sample(() => {
-    write_file("log", long_pause)
+  with_job(sample_quote, long_pause, () => {
     (option, time) = each(("", "5:00"), ("--idle 30s", "0:30"), ("--idle 1h", "10:00"))
     expect run_command("history quote log {option}").stdout.contains("  Drafting {time}, ")
     expect squeezed(run_command("report quote log {option}").stdout).contains("\nnew 14 {time} ")
@@ -75,9 +87,7 @@ test "the history counts a pause as the report does" with scenarios {
 }
 
 test "a similarity with more than two places is shown to the nearest hundredth" with scenarios {
-  with_sample(() => {
-    write_file("quote", quote_file(usual_bands, [(10, "new"), (20, "fuzzy")]))
-    write_file("log", many_places)
+  with_job(small_quote, many_places, () => {
     expect run_command("history quote log --sentence 2") == CommandResult {
       stdout: """
         Sentence 2: 20 words, quoted as fuzzy, which pays 50%
@@ -93,8 +103,7 @@ test "a similarity with more than two places is shown to the nearest hundredth" 
 }
 
 test "a shortfall that can't be held exits with 1, and prints no figures" with scenarios {
-  with_sample(() => {
-    write_file("log", long_pause.replace("2027-01-04T09:10", "9000-01-04T09:10"))
+  with_job(sample_quote, endless_pause, () => {
     expect run_command("report quote log --idle 99999999h --hourly 92000000000")
       == refused(1, "a shortfall is too large to work with")
   })
@@ -118,7 +127,7 @@ test "both commands refuse a bad line wherever it is, and count blank lines" wit
 }
 
 test "a line that isn't an event, or is a moment too early, isn't skipped" with scenarios {
-  with_sample(() => {
+  with_job(sample_quote, "", () => {
     (line, reason) = each(
       ("[]", "must be an object"),
       (
@@ -141,11 +150,6 @@ test "input that makes no sense exits with 1, and prints no figures" with scenar
   })
 }
 
-fn write_job(folder: Str, quoted: [u8], log: [u8]) {
-  write_file("{folder}/quote.json", quoted)
-  write_file("{folder}/log.jsonl", log)
-}
-
 test "the sample pooled alone has its report's tables" with scenarios {
   with_sample(() => {
     write_job("jan", sample_quote, sample_log)
@@ -159,7 +163,7 @@ test "the sample pooled alone has its report's tables" with scenarios {
 
 test "a pool needs a folder, and names the one whose file is missing or makes no sense"
     with scenarios {
-  with_sample(() => {
+  with_machine(() => {
     expect run_command("pool")
       == refused(2, "too few arguments for FOLDERS...: expected at least 1 (see --help)")
     write_job("jan", sample_quote, sample_log)
@@ -175,8 +179,8 @@ test "a pool needs a folder, and names the one whose file is missing or makes no
 }
 
 test "a pool's shortfall that can't be held exits with 1" with scenarios {
-  with_sample(() => {
-    write_job("jan", sample_quote, long_pause.replace("2027-01-04T09:10", "9000-01-04T09:10"))
+  with_machine(() => {
+    write_job("jan", sample_quote, endless_pause)
     expect run_command("pool jan --idle 99999999h --hourly 92000000000")
       == refused(1, "a shortfall is too large to work with")
   })
@@ -188,7 +192,7 @@ const january = log_file("2027-01-04", "0 visit 1, 100 confirm 1, 100 visit 2, 2
 const february = log_file("2027-02-04", "0 visit 1, 200 confirm 1, 200 visit 2, 290 confirm 2")
 
 test "jobs at two word rates are pooled" with scenarios {
-  with_sample(() => {
+  with_machine(() => {
     write_job("acme/jan", small_quote, january)
     write_job("acme/feb", dearer_quote, february)
     expect run_command("pool acme/jan acme/feb") == CommandResult {
@@ -219,7 +223,7 @@ test "jobs at two word rates are pooled" with scenarios {
 }
 
 test "a pool's bands differ by percentage, and not every job can judge each" with scenarios {
-  with_sample(() => {
+  with_machine(() => {
     write_job("jan", small_quote, january)
     write_job(
       "feb",
@@ -275,7 +279,7 @@ test "a pool's bands differ by percentage, and not every job can judge each" wit
 }
 
 test "jobs in different currencies, or one job given twice, exit with 1" with scenarios {
-  with_sample(() => {
+  with_machine(() => {
     write_job("jan", small_quote, january)
     write_job("feb", dearer_quote, february)
     write_job("london", dearer_quote.replace("EUR", "GBP"), february)
@@ -292,7 +296,7 @@ test "jobs in different currencies, or one job given twice, exit with 1" with sc
 }
 
 test "an id in one job means nothing in another" with scenarios {
-  with_sample(() => {
+  with_machine(() => {
     write_job("jan", small_quote, january)
     write_job("feb", quote_file(usual_bands, [(20, "new")]), february)
     expect run_command("pool jan feb")
@@ -301,7 +305,7 @@ test "an id in one job means nothing in another" with scenarios {
 }
 
 test "two jobs that are open at once don't count the same minutes" with scenarios {
-  with_sample(() => {
+  with_machine(() => {
     big = "0 visit 1, 60 edit 1, 220 edit 1, 260 confirm 1, 260 visit 2, 340 confirm 2"
     rush = "100 visit 1, 160 confirm 1, 160 visit 2, 200 confirm 2, 280 suggest 1, 290 leave"
     write_job("big", small_quote, log_file("2027-01-04", big))
@@ -335,7 +339,7 @@ test "two jobs that are open at once don't count the same minutes" with scenario
 }
 
 test "a pool takes her own rate, and its idle limit applies after the cuts" with scenarios {
-  with_sample(() => {
+  with_machine(() => {
     first = "0 merge 1 2 m, 0 visit m, 30 edit m, 500 edit m, 530 confirm m"
     second = "30 visit 1, 70 confirm 1, 70 visit 2, 900 confirm 2"
     write_job("a", small_quote, log_file("2027-01-04", first))
@@ -376,14 +380,6 @@ const even_quote = quote_file(usual_bands, [(10, "new"), (10, "fuzzy")])
 
 const repeating_quote =
   quote_file([("new", 100), ("repetition", 10)], [(10, "new"), (5, "repetition"), (10, "new")])
-
-fn with_job(quoted: Str, log: Str, scene: fn()) {
-  with_sample(() => {
-    write_file("quote", quoted)
-    write_file("log", log)
-    scene()
-  })
-}
 
 test "stepping past a copy doesn't make its band look underpaid" with scenarios {
   log = "0 visit 1, 30 edit 1, 60 confirm 1, 60 copy 1 2, 60 visit 2, 62 visit 3, "
@@ -531,7 +527,7 @@ test "a glance cuts a pause in another job, and a pool's note totals all the job
     + "111 visit 2, 151 confirm 2, 151 leave"
   summer =
     "30 visit 1, 32 leave, 200 visit 1, 260 confirm 1, 260 visit 2, 280 confirm 2, " + "280 leave"
-  with_sample(() => {
+  with_machine(() => {
     write_job("spring", even_quote, log_file(day, spring))
     write_job("summer", quote_file(usual_bands, [(12, "new"), (8, "fuzzy")]), log_file(day, summer))
     expect run_command("pool spring summer --glance 2s") == CommandResult {
@@ -606,7 +602,7 @@ test "work after she moves a boundary goes to the half that she works in" with s
 test "in a pool, work goes to the half that she's in when a split brings back both merged ids"
     with scenarios {
   log = "0 visit 1, 60 confirm 1, 60 merge 1 2 m, 60 split m 10 1 2, 90 edit 2, 150 confirm 2"
-  with_sample(() => {
+  with_machine(() => {
     write_job("jan", even_quote, log_file(day, log))
     expect run_command("pool jan") == CommandResult {
       stdout: """
@@ -797,7 +793,7 @@ test "a leave ends her visit whatever segment it names" with scenarios {
 }
 
 test "different word rates can tilt a pooled verdict" with scenarios {
-  with_sample(() => {
+  with_machine(() => {
     write_job(
       "jan",
       quote_file(usual_bands, [(10, "new"), (100, "fuzzy")], rate: 0.08),
@@ -939,7 +935,7 @@ test "a split cuts no pause in another job, though she goes on to work in its ha
   big = "0 visit 1, 40 edit 1, 130 split 1 4 a b, 160 confirm a, 160 visit b, 180 confirm b, "
     + "180 visit 2, 230 confirm 2"
   rush = "50 visit 1, 110 confirm 1, 110 visit 2, 200 confirm 2, 200 leave"
-  with_sample(() => {
+  with_machine(() => {
     write_job("big", even_quote, log_file(day, big))
     write_job("rush", quote_file(usual_bands, [(20, "new"), (10, "fuzzy")]), log_file(day, rush))
     expect run_command("pool big rush") == CommandResult {
@@ -990,7 +986,7 @@ test "a copy into a remade segment leaves her visit's stage alone, if she then m
 }
 
 test "a bad log is reported before a clash between jobs" with scenarios {
-  with_sample(() => {
+  with_machine(() => {
     write_job("jan", even_quote, log_file(day, "0 visit 1, 60 confirm 1"))
     backward = log_file(day, "100 visit 1, 160 confirm 1, 150 visit 2")
     write_job("london", even_quote.replace("EUR", "GBP"), backward)
