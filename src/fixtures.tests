@@ -22,7 +22,11 @@ pub fn quote_file(bands: [(Str, Percent)], sentences: [(Int, Str)], rate: Rate =
 
 pub const usual_bands: List<(Str, Percent)> = [("new", 100), ("fuzzy", 50)]
 
-// Returns such a quote, with the usual bands.
+pub const small_quote = quote_file(usual_bands, [(10, "new"), (20, "fuzzy")])
+pub const even_quote = quote_file(usual_bands, [(10, "new"), (10, "fuzzy")])
+pub const longer_quote = quote_file(usual_bands, [(10, "new"), (10, "fuzzy"), (20, "new")])
+
+// Returns a quote with the usual bands.
 pub fn quote_of(sentences: [(Int, Str)]) -> Quote {
   quote.parse(quote_file(usual_bands, sentences))
 }
@@ -56,6 +60,8 @@ fn number(text: Str) -> Int {
 pub fn events_of(log: Str) -> List<Event> {
   if log.is_empty() { [] } else { log.split(',').map(shorthand => event_of(shorthand)) }
 }
+
+pub const day = "2027-01-04"
 
 // Returns a log file of events in shorthand, whose times count from 09:00 on this date.
 pub fn log_file(date: Str, log: Str) -> Text {

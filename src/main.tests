@@ -1,13 +1,15 @@
 // These tests run the real main on a simulated machine.
 import server/scenarios { CommandResult, run_command, write_file }
-import ./fixtures { log_file, quote_file, squeezed, usual_bands }
+import ./fixtures {
+  day, even_quote, log_file, longer_quote, quote_file, small_quote, squeezed, usual_bands,
+}
 
-const sample_quote: [u8] = embed "../sample/quote.json"
-const sample_log: [u8] = embed "../sample/log.jsonl"
+pub const sample_quote: [u8] = embed "../sample/quote.json"
+pub const sample_log: [u8] = embed "../sample/log.jsonl"
 const sample_report: [u8] = embed "../sample/report.txt"
 const sample_history: [u8] = embed "../sample/history.txt"
 
-const long_pause = `
+pub const long_pause = `
   {"at": "2027-01-04T09:00:00Z", "event": "visit", "segment": "1"}
   {"at": "2027-01-04T09:10:00Z", "event": "confirm", "segment": "1"}
   `
@@ -21,10 +23,10 @@ const many_places = `
   {"at":"2027-01-04T09:00:40Z","event":"confirm","segment":"2"}
   `
 
-fn with_machine(scene: fn()) { scenarios.run(main, autostart: false, scene) }
+pub fn with_machine(scene: fn()) { scenarios.run(main, autostart: false, scene) }
 
 // The machine starts with these two files, named "quote" and "log".
-fn with_job(quoted: [u8], log: [u8], scene: fn()) {
+pub fn with_job(quoted: [u8], log: [u8], scene: fn()) {
   with_machine(() => {
     write_file("quote", quoted)
     write_file("log", log)
@@ -32,15 +34,15 @@ fn with_job(quoted: [u8], log: [u8], scene: fn()) {
   })
 }
 
-fn with_sample(scene: fn()) { with_job(sample_quote, sample_log, scene) }
+pub fn with_sample(scene: fn()) { with_job(sample_quote, sample_log, scene) }
 
 // Writes a job's folder, for `pool`.
-fn write_job(folder: Str, quoted: [u8], log: [u8]) {
+pub fn write_job(folder: Str, quoted: [u8], log: [u8]) {
   write_file("{folder}/quote.json", quoted)
   write_file("{folder}/log.jsonl", log)
 }
 
-fn refused(exit_code: u8, message: Str) -> CommandResult {
+pub fn refused(exit_code: u8, message: Str) -> CommandResult {
   CommandResult { exit_code, stderr: "discount-cost: {message}\n" }
 }
 
@@ -186,7 +188,6 @@ test "a pool's shortfall that can't be held exits with 1" with scenarios {
   })
 }
 
-const small_quote = quote_file(usual_bands, [(10, "new"), (20, "fuzzy")])
 const dearer_quote = quote_file(usual_bands, [(20, "new"), (20, "fuzzy")], rate: 0.12)
 const january = log_file("2027-01-04", "0 visit 1, 100 confirm 1, 100 visit 2, 260 confirm 2")
 const february = log_file("2027-02-04", "0 visit 1, 200 confirm 1, 200 visit 2, 290 confirm 2")
@@ -375,191 +376,6 @@ test "a pool takes her own rate, and its idle limit applies after the cuts" with
   })
 }
 
-const day = "2027-01-04"
-const even_quote = quote_file(usual_bands, [(10, "new"), (10, "fuzzy")])
-
-const repeating_quote =
-  quote_file([("new", 100), ("repetition", 10)], [(10, "new"), (5, "repetition"), (10, "new")])
-
-test "stepping past a copy doesn't make its band look underpaid" with scenarios {
-  log = "0 visit 1, 30 edit 1, 60 confirm 1, 60 copy 1 2, 60 visit 2, 62 visit 3, "
-    + "90 edit 3, 122 confirm 3, 122 visit 2, 123 visit 1, 125 leave"
-  with_job(repeating_quote, log_file(day, log), () => {
-    expect run_command("report quote log --glance 2s") == CommandResult {
-      stdout: """
-        Time (effort is time per word, where full-rate sentences are 100%)
-        Band        Words  Drafting  Review  Repair  Total  Per word  Effort
-        new            20      2:00    0:00    0:00   2:00      6.0s    100%
-        repetition      5      0:00    0:00    0:00   0:00      0.0s      0%
-        Whole job      25      2:00    0:00    0:00   2:00      4.8s     80%
-
-        Pay (the full rate is 0.1 EUR a word)
-        Band        Pays   Fee  Per hour  Short by  Verdict
-        new         100%  2.00     60.00         -  covered
-        repetition   10%  0.05         -         -  covered
-        Whole job      -  2.05     61.50         -  covered
-
-        Against 60.00 an hour, which is what the full-rate sentences earned, no band is underpaid.
-
-        Note: 0:05 in 3 glances was left out.
-
-        """,
-    }
-  })
-}
-
-test "--glance keeps a short visit with an edit or a confirmation, and any longer visit"
-    with scenarios {
-  log = "0 visit 1, 40 edit 1, 57 confirm 1, 57 visit 2, 58 confirm 2, 59 visit 1, "
-    + "62 visit 2, 63 edit 2, 63 leave"
-  with_job(even_quote, log_file(day, log), () => {
-    expect run_command("report quote log --glance 2s") == CommandResult {
-      stdout: """
-        Time (effort is time per word, where full-rate sentences are 100%)
-        Band       Words  Drafting  Review  Repair  Total  Per word  Effort
-        new           10      0:57    0:03    0:00   1:00      6.0s    100%
-        fuzzy         10      0:02    0:01    0:00   0:03      0.3s      5%
-        Whole job     20      0:59    0:04    0:00   1:03      3.1s     53%
-
-        Pay (the full rate is 0.1 EUR a word)
-        Band       Pays   Fee  Per hour  Short by  Verdict
-        new        100%  1.00     60.00         -  covered
-        fuzzy       50%  0.50    600.00         -  covered
-        Whole job     -  1.50     85.71         -  covered
-
-        Against 60.00 an hour, which is what the full-rate sentences earned, no band is underpaid.
-
-        """,
-    }
-  })
-}
-
-test "the history lists no glance, and keeps the other events" with scenarios {
-  log = "0 visit 1, 30 edit 1, 60 confirm 1, 60 copy 1 2, 60 visit 2, 61 visit 3, "
-    + "61 suggest 3, 62 visit 2, 63 visit 1, 73 leave"
-  with_job(repeating_quote, log_file(day, log).replace(`"100.00"`, "80"), () => {
-    expect run_command("history quote log --glance 2s") == CommandResult {
-      stdout: """
-        Sentence 1: 10 words, quoted as new, which pays 100%
-          Drafting 1:00, review 0:10, repair 0:00
-          2027-01-04 09:00:00 UTC  [1]  visited: 1:00 drafting
-          2027-01-04 09:00:30 UTC  [1]  edited
-          2027-01-04 09:01:00 UTC  [1]  confirmed
-          2027-01-04 09:01:00 UTC  [1]  copied automatically to 2
-          2027-01-04 09:01:03 UTC  [1]  visited: 0:10 review
-
-        Sentence 2: 5 words, quoted as repetition, which pays 10%
-          Never visited
-          2027-01-04 09:01:00 UTC  [2]  copied automatically from 1
-
-        Sentence 3: 10 words, quoted as new, which pays 100%
-          Never visited, still unconfirmed
-          2027-01-04 09:01:01 UTC  [3]  80% match suggested
-
-        """,
-    }
-  })
-}
-
-test "a glance may take no time, and a visit that's still open isn't one" with scenarios {
-  log = "0 visit 1, 60 confirm 1, 60 visit 2, 60 visit 1, 70 visit 2"
-  with_job(even_quote, log_file(day, log), () => {
-    expect run_command("report quote log --glance 1s") == CommandResult {
-      stdout: """
-        Time (effort is time per word, where full-rate sentences are 100%)
-        Band        Words  Drafting  Review  Repair  Total  Per word  Effort
-        new            10      1:00    0:10    0:00   1:10      7.0s    100%
-        fuzzy           0      0:00    0:00    0:00   0:00         -       -
-        Finished       10      1:00    0:10    0:00   1:10      7.0s    100%
-        Unfinished     10      0:00    0:00    0:00   0:00         -       -
-        Whole job      20      1:00    0:10    0:00   1:10         -       -
-
-        Pay (the full rate is 0.1 EUR a word)
-        Band        Pays   Fee  Per hour  Short by  Verdict
-        new         100%  1.00     51.43         -  covered
-        fuzzy        50%  0.00         -         -  -
-        Finished       -  1.00     51.43         -  covered
-        Unfinished     -  0.50         -         -  -
-        Whole job      -  1.50         -         -  -
-
-        Against 51.43 an hour, which is what the full-rate sentences earned, no band is underpaid.
-
-        Note: 1 sentence still unconfirmed, and left out of the bands.
-        Note: 0:00 in 1 glance was left out.
-
-        """,
-    }
-  })
-}
-
-test "the idle limit doesn't decide what's a glance, but limits the time in its note"
-    with scenarios {
-  log = "0 visit 1, 2 edit 1, 4 confirm 1, 4 visit 2, 7 visit 1, 67 visit 2, 68 edit 1, "
-    + "69 visit 2, 70 confirm 2, 70 leave"
-  with_job(even_quote, log_file(day, log), () => {
-    expect run_command("report quote log --glance 3s --idle 2s") == CommandResult {
-      stdout: """
-        Time (effort is time per word, where full-rate sentences are 100%)
-        Band       Words  Drafting  Review  Repair  Total  Per word  Effort
-        new           10      0:04    0:02    0:00   0:06      0.6s    100%
-        fuzzy         10      0:03    0:00    0:00   0:03      0.3s     50%
-        Whole job     20      0:07    0:02    0:00   0:09      0.5s     75%
-
-        Pay (the full rate is 0.1 EUR a word)
-        Band       Pays   Fee  Per hour  Short by  Verdict
-        new        100%  1.00    600.00         -  covered
-        fuzzy       50%  0.50    600.00         -  covered
-        Whole job     -  1.50    600.00         -  covered
-
-        Against 600.00 an hour, which is what the full-rate sentences earned, no band is underpaid.
-
-        Note: 0:59 of long pauses was left out.
-        Note: 0:02 in 1 glance was left out.
-        Note: 1 edit or confirmation came with no visit, and earned that segment no time.
-
-        """,
-    }
-  })
-}
-
-test "a glance cuts a pause in another job, and a pool's note totals all the jobs" with scenarios {
-  spring = "0 visit 1, 20 edit 1, 70 edit 1, 100 confirm 1, 100 visit 2, 101 visit 1, "
-    + "111 visit 2, 151 confirm 2, 151 leave"
-  summer =
-    "30 visit 1, 32 leave, 200 visit 1, 260 confirm 1, 260 visit 2, 280 confirm 2, " + "280 leave"
-  with_machine(() => {
-    write_job("spring", even_quote, log_file(day, spring))
-    write_job("summer", quote_file(usual_bands, [(12, "new"), (8, "fuzzy")]), log_file(day, summer))
-    expect run_command("pool spring summer --glance 2s") == CommandResult {
-      stdout: """
-        Jobs (finished sentences only)
-        Job     Word rate  Words  Total   Fee  Per hour
-        spring        0.1     20   1:50  1.50     49.09
-        summer        0.1     20   1:20  1.60     72.00
-
-        Time (effort is time per word, where full-rate sentences are 100%)
-        Band      Words  Drafting  Review  Repair  Total  Per word  Effort
-        new          22      2:00    0:10    0:00   2:10      5.9s    100%
-        fuzzy        18      1:00    0:00    0:00   1:00      3.3s     57%
-        All jobs     40      3:00    0:10    0:00   3:10      4.8s     81%
-
-        Pay (in EUR, at each job's own word rate)
-        Band      Pays   Fee  Per hour  Short by  Verdict
-        new       100%  2.20     60.92         -  covered
-        fuzzy      50%  0.90     54.00      0.12  UNDERPAID
-        All jobs     -  3.10     58.74      0.12  UNDERPAID
-
-        Against 60.92 an hour, which is what the full-rate sentences earned:
-          fuzzy pays 50% of the word rate, and needed 57%. It was underpaid in 1 of 2 jobs.
-
-        Note: 0:03 in 2 glances was left out.
-        Note: 0:40 was left out after you moved to another job.
-
-        """,
-    }
-  })
-}
-
 test "every command refuses a --glance that isn't whole seconds from 1s up" with scenarios {
   with_sample(() => {
     command = each("report quote log", "history quote log", "pool jan")
@@ -570,8 +386,6 @@ test "every command refuses a --glance that isn't whole seconds from 1s up" with
     expect unreadable.stderr.contains("--glance")
   })
 }
-
-const longer_quote = quote_file(usual_bands, [(10, "new"), (10, "fuzzy"), (20, "new")])
 
 test "work after she moves a boundary goes to the half that she works in" with scenarios {
   log = "0 visit 1, 60 confirm 1, 60 merge 1 2 m, 60 split m 12 a b, 90 edit b, 150 confirm b, "
