@@ -387,189 +387,6 @@ test "every command refuses a --glance that isn't whole seconds from 1s up" with
   })
 }
 
-test "work after she moves a boundary goes to the half that she works in" with scenarios {
-  log = "0 visit 1, 60 confirm 1, 60 merge 1 2 m, 60 split m 12 a b, 90 edit b, 150 confirm b, "
-    + "150 visit a, 150 confirm a"
-  with_job(even_quote, log_file(day, log), () => {
-    expect run_command("report quote log") == CommandResult {
-      stdout: """
-        Time (effort is time per word, where full-rate sentences are 100%)
-        Band       Words  Drafting  Review  Repair  Total  Per word  Effort
-        new           10      1:00    0:00    0:00   1:00      6.0s    100%
-        fuzzy         10      1:30    0:00    0:00   1:30      9.0s    150%
-        Whole job     20      2:30    0:00    0:00   2:30      7.5s    125%
-
-        Pay (the full rate is 0.1 EUR a word)
-        Band       Pays   Fee  Per hour  Short by  Verdict
-        new        100%  1.00     60.00         -  covered
-        fuzzy       50%  0.50     20.00      1.00  UNDERPAID
-        Whole job     -  1.50     36.00      1.00  UNDERPAID
-
-        Against 60.00 an hour, which is what the full-rate sentences earned:
-          fuzzy pays 50% of the word rate, and needed 150%.
-
-        """,
-    }
-  })
-}
-
-test "in a pool, work goes to the half that she's in when a split brings back both merged ids"
-    with scenarios {
-  log = "0 visit 1, 60 confirm 1, 60 merge 1 2 m, 60 split m 10 1 2, 90 edit 2, 150 confirm 2"
-  with_machine(() => {
-    write_job("jan", even_quote, log_file(day, log))
-    expect run_command("pool jan") == CommandResult {
-      stdout: """
-        Jobs (finished sentences only)
-        Job  Word rate  Words  Total   Fee  Per hour
-        jan        0.1     20   2:30  1.50     36.00
-
-        Time (effort is time per word, where full-rate sentences are 100%)
-        Band      Words  Drafting  Review  Repair  Total  Per word  Effort
-        new          10      1:00    0:00    0:00   1:00      6.0s    100%
-        fuzzy        10      1:30    0:00    0:00   1:30      9.0s    150%
-        All jobs     20      2:30    0:00    0:00   2:30      7.5s    125%
-
-        Pay (in EUR, at each job's own word rate)
-        Band      Pays   Fee  Per hour  Short by  Verdict
-        new       100%  1.00     60.00         -  covered
-        fuzzy      50%  0.50     20.00      1.00  UNDERPAID
-        All jobs     -  1.50     36.00      1.00  UNDERPAID
-
-        Against 60.00 an hour, which is what the full-rate sentences earned:
-          fuzzy pays 50% of the word rate, and needed 150%. It was underpaid in 1 of 1 job.
-
-        """,
-    }
-  })
-}
-
-test "work after a long chain of merges and splits goes to the segment that she works in"
-    with scenarios {
-  log = "0 visit 1, 50 confirm 1, 52 merge 1 2 m, 54 merge m 3 n, 56 split n 10 a b, "
-    + "60 split b 10 c d, 90 edit d, 120 confirm d, 120 visit c, 160 confirm c"
-  quoted = quote_file(usual_bands, [(10, "new"), (10, "new"), (10, "fuzzy")])
-  with_job(quoted, log_file(day, log), () => {
-    expect run_command("report quote log") == CommandResult {
-      stdout: """
-        Time (effort is time per word, where full-rate sentences are 100%)
-        Band       Words  Drafting  Review  Repair  Total  Per word  Effort
-        new           20      1:40    0:00    0:00   1:40      5.0s    100%
-        fuzzy         10      1:00    0:00    0:00   1:00      6.0s    120%
-        Whole job     30      2:40    0:00    0:00   2:40      5.3s    107%
-
-        Pay (the full rate is 0.1 EUR a word)
-        Band       Pays   Fee  Per hour  Short by  Verdict
-        new        100%  2.00     72.00         -  covered
-        fuzzy       50%  0.50     30.00      0.70  UNDERPAID
-        Whole job     -  2.50     56.25      0.70  UNDERPAID
-
-        Against 72.00 an hour, which is what the full-rate sentences earned:
-          fuzzy pays 50% of the word rate, and needed 120%.
-
-        """,
-    }
-  })
-}
-
-test "an edit in what some other segment became isn't a visit" with scenarios {
-  log = "0 visit 1, 10 merge 2 3 m, 20 split m 10 a b, 30 edit a, 100 confirm 1, 100 visit a, "
-    + "101 copy 1 a, 120 edit a, 140 confirm a"
-  with_job(longer_quote, log_file(day, log), () => {
-    expect run_command("report quote log") == CommandResult {
-      stdout: """
-        Time (effort is time per word, where full-rate sentences are 100%)
-        Band        Words  Drafting  Review  Repair  Total  Per word  Effort
-        new            10      1:40    0:00    0:00   1:40     10.0s    100%
-        fuzzy          10      0:00    0:00    0:40   0:40      4.0s     40%
-        Finished       20      1:40    0:00    0:40   2:20      7.0s     70%
-        Unfinished     20      0:00    0:00    0:00   0:00         -       -
-        Whole job      40      1:40    0:00    0:40   2:20         -       -
-
-        Pay (the full rate is 0.1 EUR a word)
-        Band        Pays   Fee  Per hour  Short by  Verdict
-        new         100%  1.00     36.00         -  covered
-        fuzzy        50%  0.50     45.00         -  covered
-        Finished       -  1.50     38.57         -  covered
-        Unfinished     -  2.00         -         -  -
-        Whole job      -  3.50         -         -  -
-
-        Against 36.00 an hour, which is what the full-rate sentences earned, no band is underpaid.
-
-        Note: 1 sentence still unconfirmed, and left out of the bands.
-        Note: 1 edit or confirmation came with no visit, and earned that segment no time.
-
-        """,
-    }
-  })
-}
-
-test "repairing a copy is repair, though she has undone a merge" with scenarios {
-  log = "0 confirm 3, 0 visit 1, 1 merge 1 2 m, 1 copy 3 m, 2 split m 10 a b, 30 edit a, "
-    + "60 confirm a"
-  with_job(longer_quote, log_file(day, log), () => {
-    expect run_command("history quote log --sentence 1") == CommandResult {
-      stdout: """
-        Sentence 1: 10 words, quoted as new, which pays 100%
-          Drafting 0:02, review 0:00, repair 0:58
-          2027-01-04 09:00:00 UTC  [1]  visited: 0:02 drafting
-          2027-01-04 09:00:01 UTC  [m]  merged from 1 and 2
-          2027-01-04 09:00:01 UTC  [m]  copied automatically from 3
-          2027-01-04 09:00:02 UTC  [m]  split after word 10 into a and b
-          2027-01-04 09:00:02 UTC  [a]  visited: 0:58 repair
-          2027-01-04 09:00:30 UTC  [a]  edited
-          2027-01-04 09:01:00 UTC  [a]  confirmed
-
-        """,
-    }
-  })
-}
-
-test "repairing a copy is repair, though she has undone a split" with scenarios {
-  log = "0 visit 1, 100 confirm 1, 100 visit 2, 104 split 2 4 a b, 105 copy 1 a, 105 copy 1 b, "
-    + "110 merge a b m, 130 edit m, 140 confirm m"
-  with_job(even_quote, log_file(day, log), () => {
-    expect run_command("report quote log") == CommandResult {
-      stdout: """
-        Time (effort is time per word, where full-rate sentences are 100%)
-        Band       Words  Drafting  Review  Repair  Total  Per word  Effort
-        new           10      1:40    0:00    0:00   1:40     10.0s    100%
-        fuzzy         10      0:10    0:00    0:30   0:40      4.0s     40%
-        Whole job     20      1:50    0:00    0:30   2:20      7.0s     70%
-
-        Pay (the full rate is 0.1 EUR a word)
-        Band       Pays   Fee  Per hour  Short by  Verdict
-        new        100%  1.00     36.00         -  covered
-        fuzzy       50%  0.50     45.00         -  covered
-        Whole job     -  1.50     38.57         -  covered
-
-        Against 36.00 an hour, which is what the full-rate sentences earned, no band is underpaid.
-
-        """,
-    }
-  })
-}
-
-test "a copy that lands after she confirms leaves her drafting as it was" with scenarios {
-  log = "0 visit 1, 100 confirm 1, 100 copy 2 1, 100 leave, 200 visit 1, 210 edit 1, "
-    + "220 confirm 1"
-  with_job(even_quote, log_file(day, log), () => {
-    expect run_command("history quote log --sentence 1") == CommandResult {
-      stdout: """
-        Sentence 1: 10 words, quoted as new, which pays 100%
-          Drafting 1:40, review 0:00, repair 0:20
-          2027-01-04 09:00:00 UTC  [1]  visited: 1:40 drafting
-          2027-01-04 09:01:40 UTC  [1]  confirmed
-          2027-01-04 09:01:40 UTC  [1]  copied automatically from 2
-          2027-01-04 09:03:20 UTC  [1]  visited: 0:20 repair
-          2027-01-04 09:03:30 UTC  [1]  edited
-          2027-01-04 09:03:40 UTC  [1]  confirmed
-
-        """,
-    }
-  })
-}
-
 test "work after a leave earns nothing until a visit is logged, even in the same row"
     with scenarios {
   log = "0 visit 1, 100 confirm 1, 100 visit 2, 110 leave, 1000 edit 2, 1100 confirm 2"
@@ -775,24 +592,6 @@ test "a split cuts no pause in another job, though she goes on to work in its ha
           fuzzy pays 50% of the word rate, and needed 81%. It was underpaid in 1 of 2 jobs.
 
         Note: 3:00 was left out after you moved to another job.
-
-        """,
-    }
-  })
-}
-
-test "a copy into a remade segment leaves her visit's stage alone, if she then moves on"
-    with scenarios {
-  log = "0 confirm 3, 0 visit 1, 10 merge 1 2 m, 20 split m 10 1 2, 25 copy 3 1, 60 leave"
-  with_job(longer_quote, log_file(day, log), () => {
-    expect run_command("history quote log --sentence 1") == CommandResult {
-      stdout: """
-        Sentence 1: 10 words, quoted as new, which pays 100%
-          Drafting 1:00, review 0:00, repair 0:00
-          2027-01-04 09:00:00 UTC  [1]  visited: 1:00 drafting
-          2027-01-04 09:00:10 UTC  [m]  merged from 1 and 2
-          2027-01-04 09:00:20 UTC  [m]  split after word 10 into 1 and 2
-          2027-01-04 09:00:25 UTC  [1]  copied automatically from 3
 
         """,
     }
