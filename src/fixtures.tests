@@ -23,6 +23,7 @@ pub fn quote_file(bands: [(Str, Percent)], sentences: [(Int, Str)], rate: Rate =
 pub const usual_bands: List<(Str, Percent)> = [("new", 100), ("fuzzy", 50)]
 
 pub const small_quote = quote_file(usual_bands, [(10, "new"), (20, "fuzzy")])
+pub const dearer_quote = quote_file(usual_bands, [(20, "new"), (20, "fuzzy")], rate: 0.12)
 pub const even_quote = quote_file(usual_bands, [(10, "new"), (10, "fuzzy")])
 pub const longer_quote = quote_file(usual_bands, [(10, "new"), (10, "fuzzy"), (20, "new")])
 

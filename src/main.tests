@@ -188,194 +188,6 @@ test "a pool's shortfall that can't be held exits with 1" with scenarios {
   })
 }
 
-const dearer_quote = quote_file(usual_bands, [(20, "new"), (20, "fuzzy")], rate: 0.12)
-const january = log_file("2027-01-04", "0 visit 1, 100 confirm 1, 100 visit 2, 260 confirm 2")
-const february = log_file("2027-02-04", "0 visit 1, 200 confirm 1, 200 visit 2, 290 confirm 2")
-
-test "jobs at two word rates are pooled" with scenarios {
-  with_machine(() => {
-    write_job("acme/jan", small_quote, january)
-    write_job("acme/feb", dearer_quote, february)
-    expect run_command("pool acme/jan acme/feb") == CommandResult {
-      stdout: """
-        Jobs (finished sentences only)
-        Job       Word rate  Words  Total   Fee  Per hour
-        acme/jan        0.1     30   4:20  2.00     27.69
-        acme/feb       0.12     40   4:50  3.60     44.69
-
-        Time (effort is time per word, where full-rate sentences are 100%)
-        Band      Words  Drafting  Review  Repair  Total  Per word  Effort
-        new          30      5:00    0:00    0:00   5:00     10.0s    100%
-        fuzzy        40      4:10    0:00    0:00   4:10      6.3s     63%
-        All jobs     70      9:10    0:00    0:00   9:10      7.9s     79%
-
-        Pay (in EUR, at each job's own word rate)
-        Band      Pays   Fee  Per hour  Short by  Verdict
-        new       100%  3.40     40.80         -  covered
-        fuzzy      50%  2.20     31.68      0.64  UNDERPAID
-        All jobs     -  5.60     36.65      0.64  UNDERPAID
-
-        Against 40.80 an hour, which is what the full-rate sentences earned:
-          fuzzy pays 50% of the word rate, and needed 65%. It was underpaid in 1 of 2 jobs.
-
-        """,
-    }
-  })
-}
-
-test "a pool's bands differ by percentage, and not every job can judge each" with scenarios {
-  with_machine(() => {
-    write_job("jan", small_quote, january)
-    write_job(
-      "feb",
-      quote_file(
-        [("rep", 10), ("new", 100), ("fuzzy", 60)],
-        [(10, "fuzzy"), (10, "rep"), (30, "new")],
-      ),
-      log_file(
-        "2027-02-04",
-        "0 visit 1, 50 confirm 1, 50 copy 1 2, 50 visit 2, 70 edit 2, 80 confirm 2, 80 visit 3, "
-          + "120 edit 3",
-      ),
-    )
-    march = log_file("2027-03-04", "0 visit 1, 140 confirm 1")
-    write_job("mar", quote_file(usual_bands, [(20, "fuzzy")]), march)
-    expect run_command("pool jan feb mar") == CommandResult {
-      stdout: """
-        Jobs (finished sentences only)
-        Job  Word rate  Words  Total   Fee  Per hour
-        jan        0.1     30   4:20  2.00     27.69
-        feb        0.1     20   1:20  0.70     31.50
-        mar        0.1     20   2:20  1.00     25.71
-
-        Time (effort is time per word, where full-rate sentences are 100%)
-        Band          Words  Drafting  Review  Repair  Total  Per word  Effort
-        new              10      1:40    0:00    0:00   1:40     10.0s    100%
-        fuzzy at 50%     40      5:00    0:00    0:00   5:00      7.5s     75%
-        rep              10      0:00    0:00    0:30   0:30      3.0s     30%
-        fuzzy at 60%     10      0:50    0:00    0:00   0:50      5.0s     50%
-        Finished         70      7:30    0:00    0:30   8:00      6.9s     69%
-        Unfinished       30      0:40    0:00    0:00   0:40         -       -
-        All jobs        100      8:10    0:00    0:30   8:40         -       -
-
-        Pay (in EUR, at each job's own word rate)
-        Band          Pays   Fee  Per hour  Short by  Verdict
-        new           100%  1.00     36.00         -  covered
-        fuzzy at 50%   50%  2.00     24.00      1.00  UNDERPAID
-        rep            10%  0.10     12.00      0.20  UNDERPAID
-        fuzzy at 60%   60%  0.60     43.20         -  covered
-        Finished         -  3.70     27.75      1.10  UNDERPAID
-        Unfinished       -  3.00         -         -  -
-        All jobs         -  6.70         -         -  -
-
-        Against 36.00 an hour, which is what the full-rate sentences earned:
-          fuzzy pays 50% of the word rate, and needed 75%. It was underpaid in 1 of 1 job.
-          rep pays 10% of the word rate, and needed 30%.
-
-        Note: 1 sentence still unconfirmed, and left out of the bands.
-
-        """,
-    }
-  })
-}
-
-test "jobs in different currencies, or one job given twice, exit with 1" with scenarios {
-  with_machine(() => {
-    write_job("jan", small_quote, january)
-    write_job("feb", dearer_quote, february)
-    write_job("london", dearer_quote.replace("EUR", "GBP"), february)
-    write_job(
-      "backup",
-      quote_file(usual_bands, [(10, "new"), (20, "fuzzy")], rate: 0.11),
-      log_file("2027-01-04", "0 visit 1, 100 confirm 1"),
-    )
-    expect run_command("pool jan london") == refused(1, "jan is in EUR, but london is in GBP")
-    expect run_command("pool jan feb backup") == refused(1, "jan and backup are the same job")
-    expect run_command("pool jan jan") == refused(1, "jan and jan are the same job")
-    expect run_command("pool jan jan x") == refused(2, `"x/quote.json": no such file or folder`)
-  })
-}
-
-test "an id in one job means nothing in another" with scenarios {
-  with_machine(() => {
-    write_job("jan", small_quote, january)
-    write_job("feb", quote_file(usual_bands, [(20, "new")]), february)
-    expect run_command("pool jan feb")
-      == refused(1, `feb/log.jsonl: line 3: there's no segment "2"`)
-  })
-}
-
-test "two jobs that are open at once don't count the same minutes" with scenarios {
-  with_machine(() => {
-    big = "0 visit 1, 60 edit 1, 220 edit 1, 260 confirm 1, 260 visit 2, 340 confirm 2"
-    rush = "100 visit 1, 160 confirm 1, 160 visit 2, 200 confirm 2, 280 suggest 1, 290 leave"
-    write_job("big", small_quote, log_file("2027-01-04", big))
-    write_job("rush", small_quote, log_file("2027-01-04", rush))
-    expect run_command("pool big rush") == CommandResult {
-      stdout: """
-        Jobs (finished sentences only)
-        Job   Word rate  Words  Total   Fee  Per hour
-        big         0.1     30   3:40  2.00     32.73
-        rush        0.1     30   2:00  2.00     60.00
-
-        Time (effort is time per word, where full-rate sentences are 100%)
-        Band      Words  Drafting  Review  Repair  Total  Per word  Effort
-        new          20      3:20    0:00    0:00   3:20     10.0s    100%
-        fuzzy        40      2:20    0:00    0:00   2:20      3.5s     35%
-        All jobs     60      5:40    0:00    0:00   5:40      5.7s     57%
-
-        Pay (in EUR, at each job's own word rate)
-        Band      Pays   Fee  Per hour  Short by  Verdict
-        new       100%  2.00     36.00         -  covered
-        fuzzy      50%  2.00     51.43         -  covered
-        All jobs     -  4.00     42.35         -  covered
-
-        Against 36.00 an hour, which is what the full-rate sentences earned, no band is underpaid.
-
-        Note: 3:10 was left out after you moved to another job.
-
-        """,
-    }
-  })
-}
-
-test "a pool takes her own rate, and its idle limit applies after the cuts" with scenarios {
-  with_machine(() => {
-    first = "0 merge 1 2 m, 0 visit m, 30 edit m, 500 edit m, 530 confirm m"
-    second = "30 visit 1, 70 confirm 1, 70 visit 2, 900 confirm 2"
-    write_job("a", small_quote, log_file("2027-01-04", first))
-    write_job("b", dearer_quote, log_file("2027-01-04", second))
-    expect run_command("pool a b --hourly 90 --idle 60s") == CommandResult {
-      stdout: """
-        Jobs (finished sentences only)
-        Job  Word rate  Words  Total   Fee  Per hour
-        a          0.1     30   1:00  2.00    120.00
-        b         0.12     40   1:40  3.60    129.60
-
-        Time (effort is time per word, where full-rate sentences are 100%)
-        Band      Words  Drafting  Review  Repair  Total  Per word  Effort
-        new          30      1:00    0:00    0:00   1:00      2.0s    100%
-        fuzzy        40      1:40    0:00    0:00   1:40      2.5s    125%
-        All jobs     70      2:40    0:00    0:00   2:40      2.3s    115%
-
-        Pay (in EUR, at each job's own word rate)
-        Band      Pays   Fee  Per hour  Short by  Verdict
-        new       100%  3.40    204.00         -  covered
-        fuzzy      50%  2.20     79.20      0.30  UNDERPAID
-        All jobs     -  5.60    126.00         -  covered
-
-        Against 90.00 an hour, which is your own rate:
-          fuzzy pays 50% of the word rate, and needed 57%. It was underpaid in 1 of 2 jobs.
-
-        Note: 1:00 in merged sentences was shared out by word count.
-        Note: 6:10 of long pauses was left out.
-        Note: 1:00 was left out after you moved to another job.
-
-        """,
-    }
-  })
-}
-
 test "every command refuses a --glance that isn't whole seconds from 1s up" with scenarios {
   with_sample(() => {
     command = each("report quote log", "history quote log", "pool jan")
@@ -420,23 +232,6 @@ test "a leave ends her visit whatever segment it names" with scenarios {
   expect log.contains(named)
   with_job(even_quote, log, () => {
     expect run_command("history quote log --sentence 2").stdout.contains("  Drafting 0:10, ")
-  })
-}
-
-test "different word rates can tilt a pooled verdict" with scenarios {
-  with_machine(() => {
-    write_job(
-      "jan",
-      quote_file(usual_bands, [(10, "new"), (100, "fuzzy")], rate: 0.08),
-      log_file("2027-01-04", "0 visit 1, 20 confirm 1, 20 visit 2, 100 confirm 2"),
-    )
-    write_job(
-      "feb",
-      quote_file(usual_bands, [(100, "new"), (10, "fuzzy")], rate: 0.12),
-      log_file("2027-02-04", "0 visit 1, 200 confirm 1, 200 visit 2, 208 confirm 2"),
-    )
-    expect run_command("pool jan feb").stdout
-      .ends_with("and needed 56%. It was underpaid in 0 of 2 jobs.\n")
   })
 }
 
@@ -559,52 +354,6 @@ test "full-rate words that were confirmed with no visit give no benchmark" with 
 
         """,
     }
-  })
-}
-
-test "a split cuts no pause in another job, though she goes on to work in its half" with scenarios {
-  big = "0 visit 1, 40 edit 1, 130 split 1 4 a b, 160 confirm a, 160 visit b, 180 confirm b, "
-    + "180 visit 2, 230 confirm 2"
-  rush = "50 visit 1, 110 confirm 1, 110 visit 2, 200 confirm 2, 200 leave"
-  with_machine(() => {
-    write_job("big", even_quote, log_file(day, big))
-    write_job("rush", quote_file(usual_bands, [(20, "new"), (10, "fuzzy")]), log_file(day, rush))
-    expect run_command("pool big rush") == CommandResult {
-      stdout: """
-        Jobs (finished sentences only)
-        Job   Word rate  Words  Total   Fee  Per hour
-        big         0.1     20   1:30  1.50     60.00
-        rush        0.1     30   1:50  2.50     81.82
-
-        Time (effort is time per word, where full-rate sentences are 100%)
-        Band      Words  Drafting  Review  Repair  Total  Per word  Effort
-        new          30      2:10    0:00    0:00   2:10      4.3s    100%
-        fuzzy        20      1:10    0:00    0:00   1:10      3.5s     81%
-        All jobs     50      3:20    0:00    0:00   3:20      4.0s     93%
-
-        Pay (in EUR, at each job's own word rate)
-        Band      Pays   Fee  Per hour  Short by  Verdict
-        new       100%  3.00     83.08         -  covered
-        fuzzy      50%  1.00     51.43      0.62  UNDERPAID
-        All jobs     -  4.00     72.00      0.62  UNDERPAID
-
-        Against 83.08 an hour, which is what the full-rate sentences earned:
-          fuzzy pays 50% of the word rate, and needed 81%. It was underpaid in 1 of 2 jobs.
-
-        Note: 3:00 was left out after you moved to another job.
-
-        """,
-    }
-  })
-}
-
-test "a bad log is reported before a clash between jobs" with scenarios {
-  with_machine(() => {
-    write_job("jan", even_quote, log_file(day, "0 visit 1, 60 confirm 1"))
-    backward = log_file(day, "100 visit 1, 160 confirm 1, 150 visit 2")
-    write_job("london", even_quote.replace("EUR", "GBP"), backward)
-    expect run_command("pool jan london")
-      == refused(1, "london/log.jsonl: line 3: its time is earlier than the event before it")
   })
 }
 
