@@ -6,7 +6,7 @@ import ./folders { Folder }
 import ./ledger { Ledger, Work }
 import ./quote { Percent, Quote, Rate }
 import ./similarity { Similarity }
-import ./stopwatch { Seconds }
+import ./stopwatch { Limits }
 
 // Returns a quote file in euros. The bands have these names and percentages. The sentences have
 // these words and bands, and their ids count from "1".
@@ -75,9 +75,11 @@ pub fn log_file(date: Str, log: Str) -> Text {
   lines.join("")
 }
 
+pub const usual_limits = Limits { idle: 300 }
+
 // Replays events in shorthand.
-pub fn work_of(job: Quote, log: Str, idle_limit: Int = 300, glance_limit: Seconds? = none) -> Work {
-  var ledger = Ledger.new(job, idle_limit, glance_limit)
+pub fn work_of(job: Quote, log: Str, limits: Limits = usual_limits) -> Work {
+  var ledger = Ledger.new(job, limits)
   for event in events_of(log) { ledger.apply(event) }
   ledger.finish()
 }

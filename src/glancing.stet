@@ -4,13 +4,13 @@
 import ./events { Event }
 import ./ledger { Ledger, Work }
 import ./quote { Quote }
-import ./stopwatch { Seconds }
+import ./stopwatch { Limits }
 import ./visits { seconds_of }
 
 // Says whether two ledgers have reached the same point, and no sentence has more time in the first.
 spec fn is_trimmed_from(trimmed: Ledger, full: Ledger) -> Bool {
-  full.stopwatch.glance_limit is none
-    and trimmed.stopwatch.idle_limit == full.stopwatch.idle_limit
+  full.stopwatch.limits.glance is none
+    and trimmed.stopwatch.limits.idle == full.stopwatch.limits.idle
     and trimmed.stopwatch.last_action == full.stopwatch.last_action
     and trimmed.stopwatch.cut_at == full.stopwatch.cut_at
     and trimmed.event_count == full.event_count
@@ -21,8 +21,8 @@ spec fn is_trimmed_from(trimmed: Ledger, full: Ledger) -> Bool {
     }
 }
 
-pub proof fn holds_at_first(quote: Quote, idle_limit: Seconds, glance_limit: Seconds) {
-  claim is_trimmed_from(Ledger.new(quote, idle_limit, glance_limit), Ledger.new(quote, idle_limit))
+pub proof fn holds_at_first(quote: Quote, limits: Limits) {
+  claim is_trimmed_from(Ledger.new(quote, limits), Ledger.new(quote, Limits { idle: limits.idle }))
 }
 
 pub fn holds_after_event(edit trimmed: Ledger, edit full: Ledger, event: Event) {

@@ -1,4 +1,4 @@
-import ./fixtures { event_of, quote_file, quote_of, squeezed_lines, work_of }
+import ./fixtures { event_of, quote_file, quote_of, squeezed_lines, usual_limits, work_of }
 import ./quote
 
 // Returns the lines of a sentence's history, after its title and without their dates.
@@ -7,7 +7,7 @@ fn story(
   job: Quote = quote_of([(10, "new"), (10, "fuzzy")]),
   sentence: Size = 0,
 ) -> List<Text> {
-  var ledger = Ledger.new(job, 300), history = History.new(job)
+  var ledger = Ledger.new(job, usual_limits), history = History.new(job)
   for shorthand in log.split(',') {
     event = event_of(shorthand)
     ledger.apply(event)

@@ -5,7 +5,7 @@ import ./ledger_rules {
   has_stayed, is_hers, is_refused, is_visit_charged, is_visiting, keeps_its_rule, takes_her_to,
 }
 import ./quote { Quote, quoted_words }
-import ./stopwatch { Glances, Seconds, Stopwatch }
+import ./stopwatch { Glances, Limits, Seconds, Stopwatch }
 import ./visits { Charge, Reshaping, Visit, seconds_of }
 
 pub type Ledger {
@@ -52,15 +52,15 @@ pub fn after_observing(take stopwatch: Stopwatch, event: Event) -> Stopwatch {
   stopwatch
 }
 
-pub fn Ledger.new(quote: Quote, idle_limit: Seconds, glance_limit: Seconds? = none) -> Ledger {
+pub fn Ledger.new(quote: Quote, limits: Limits) -> Ledger {
   claim result.charges.is_empty() and result.visit is none
-  claim result.stopwatch.idle_limit == idle_limit
-  claim result.stopwatch == Stopwatch.new(idle_limit, glance_limit)
+  claim result.stopwatch.limits == limits
+  claim result.stopwatch == Stopwatch.new(limits)
   claim every sentence: Int {
     words_in(result.document.segments, sentence) == quoted_words(quote, sentence)
   }
 
-  Ledger { document: Document.new(quote), stopwatch: Stopwatch.new(idle_limit, glance_limit) }
+  Ledger { document: Document.new(quote), stopwatch: Stopwatch.new(limits) }
 }
 
 table after_edit(status: Status) -> Status {

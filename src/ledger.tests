@@ -1,7 +1,8 @@
-import ./fixtures { quote_of, work_of }
+import ./fixtures { quote_of, usual_limits, work_of }
 
 fn replay(log: Str, glance_limit: Seconds? = none) -> Work {
-  work_of(quote_of([(10, "new"), (30, "fuzzy"), (10, "fuzzy")]), log, glance_limit: glance_limit)
+  job = quote_of([(10, "new"), (30, "fuzzy"), (10, "fuzzy")])
+  work_of(job, log, Limits { ..usual_limits, glance: glance_limit })
 }
 
 // Lists each charge as its sentence's id, its stage and its seconds.

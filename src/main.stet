@@ -6,11 +6,12 @@ import ./document { words_in }
 import ./events { Event, InvalidEvent }
 import ./folders { Folder }
 import ./history { History }
-import ./ledger { Ledger, Work }
+import ./ledger { Ledger }
 import ./pay { HourlyRate }
 import ./pool_report
 import ./quote { Quote, quoted_words }
 import ./report
+import ./stopwatch { Limits }
 import ./switching
 
 spec fn has_no_refusal() -> Bool {
@@ -27,9 +28,12 @@ claim before io.with_stdout(_) { quote.parse returned _ and has_no_refusal() }
 
 // Shows whether a translation job's discounted matches really took less effort.
 type Command =
-  | report(quote: cli.File, log: cli.FileOrDash, ReportOptions)  // compare each band's time and fee
-  | history(quote: cli.File, log: cli.FileOrDash, HistoryOptions)  // list each sentence's events
-  | pool(folders: FolderNames, ReportOptions)  // report on several jobs together
+  // compare each band's time and fee
+  | report(quote: cli.File, log: cli.FileOrDash, ReportOptions, LimitOptions)
+  // list each sentence's events
+  | history(quote: cli.File, log: cli.FileOrDash, HistoryOptions, LimitOptions)
+  // report on several jobs together
+  | pool(folders: FolderNames, ReportOptions, LimitOptions)
 
 // Each holds a job's quote.json and log.jsonl.
 type FolderNames = List<cli.File> where it.size > 0
@@ -39,21 +43,26 @@ type TimeLimit = Duration
 
 const default_idle: TimeLimit = 5m
 
+data LimitOptions {
+  idle: TimeLimit = default_idle,  // the most that one pause counts for
+  glance: TimeLimit?,              // leave out visits up to this long with no edit or confirmation
+}
+
 data ReportOptions {
   hourly: HourlyRate?,  // judge against this rate, and not what the full-rate sentences earned
-  idle: TimeLimit = default_idle,  // the most that one pause counts for
-  glance: TimeLimit?,  // leave out visits up to this long with no edit or confirmation
 }
 
 data HistoryOptions {
-  sentence: Text?,                 // show only this sentence
-  idle: TimeLimit = default_idle,  // the most that one pause counts for
-  glance: TimeLimit?,              // leave out visits up to this long with no edit or confirmation
+  sentence: Text?,  // show only this sentence
 }
 
 Command is cli.Cli
 HistoryOptions is cli.Cli { sentence as "--sentence ID" }
 ReportOptions is cli.Cli { hourly as "--hourly RATE" }
+
+fn LimitOptions.in_seconds(self) -> Limits {
+  Limits { idle: @idle.seconds(), glance: @glance?.seconds() }
+}
 
 // `exit_code` is 1 for input that makes no sense, 2 for a wrong option or a file that can't be
 // read, and 3 for output that was lost.
@@ -72,17 +81,11 @@ fn read_quote(name: Str, path: Path) -> Quote {
 }
 
 // Calls `after_each` with every event, once the ledger has applied it.
-fn replay(
-  job: Quote,
-  log: LogFile,
-  idle: TimeLimit,
-  glance: TimeLimit?,
-  after_each: fn(Ledger, Event),
-) -> Work {
+fn replay(job: Quote, log: LogFile, limits: Limits, after_each: fn(Ledger, Event)) -> Ledger {
   // At the end of any log, the editor holds exactly the words that were quoted.
-  claim before Ledger.finish(last) {
+  claim if succeeds {
     every sentence: Int {
-      words_in(last.document.segments, sentence) == quoted_words(job, sentence)
+      words_in(result.document.segments, sentence) == quoted_words(job, sentence)
     }
   }
 
@@ -91,7 +94,7 @@ fn replay(
   // A log that's replayed alone has no pause cut short.
   claim before Ledger.apply(ledger, _) { ledger.stopwatch.cut_at is none }
 
-  var ledger = Ledger.new(job, idle.seconds(), glance?.seconds()), line_number = 0
+  var ledger = Ledger.new(job, limits), line_number = 0
   io.reader_or_stdin(log.path).each_line(line => {
     line_number += 1
     if line.trim().is_empty() { return }
@@ -108,25 +111,17 @@ fn replay(
     }
   }
 
-  ledger.finish()
+  ledger
 }
 
-fn report_text(job: Quote, log: LogFile, options: ReportOptions) -> Text {
-  claim before Ledger.new(_, idle_limit, glance_limit) {
-    idle_limit == options.idle.seconds() and glance_limit == options.glance?.seconds()
-  }
-
+fn report_text(job: Quote, log: LogFile, limits: Limits, options: ReportOptions) -> Text {
   claim before report.render(_, _, hourly) { hourly == options.hourly }
 
-  work = replay(job, log, options.idle, options.glance, (_, _) => {})
+  work = replay(job, log, limits, (_, _) => {}).finish()
   report.render(job, work, options.hourly) catch pay.TooLarge(_) { fail huge_shortfall }
 }
 
-fn history_text(job: Quote, log: LogFile, options: HistoryOptions) -> Text {
-  claim before Ledger.new(_, idle_limit, glance_limit) {
-    idle_limit == options.idle.seconds() and glance_limit == options.glance?.seconds()
-  }
-
+fn history_text(job: Quote, log: LogFile, limits: Limits, options: HistoryOptions) -> Text {
   var wanted = List<Size>()
   for at, sentence in job.sentences {
     if options.sentence is none or options.sentence == sentence.id { wanted.push(at) }
@@ -137,33 +132,24 @@ fn history_text(job: Quote, log: LogFile, options: HistoryOptions) -> Text {
   }
 
   var recorded = History.new(job)
-  work = replay(
-    job,
-    log,
-    options.idle,
-    options.glance,
-    (ledger, event) => recorded.record(ledger, event),
-  )
+  work = replay(job, log, limits, (ledger, event) => recorded.record(ledger, event)).finish()
   recorded.render(job, work, wanted)
 }
 
-// The log is replayed alone, so that it's refused just as `report` would refuse it.
-fn read_folder(folder: cli.File, idle: TimeLimit) -> Folder {
+// The log is replayed alone, so that it's refused just as `report` would refuse it. No limit
+// has a say in that, and the log is timed later, beside the others.
+fn read_folder(folder: cli.File) -> Folder {
   name = folder.text()
   job = read_quote("{name}/quote.json", "{folder.path()}/quote.json")
   log = LogFile { name: "{name}/log.jsonl", path: "{folder.path()}/log.jsonl" }
   var logged = List<Event>()
-  _ = replay(job, log, idle, none, (_, event) => logged.push(event))
+  _ = replay(job, log, Limits { idle: 0 }, (_, event) => logged.push(event))
   Folder { name, quote: job, events: logged }
 }
 
-fn pool_text(names: FolderNames, options: ReportOptions) -> Text {
-  claim before switching.replay(_, idle_limit, glance_limit) {
-    idle_limit == options.idle.seconds() and glance_limit == options.glance?.seconds()
-  }
-
+fn pool_text(names: FolderNames, limits: Limits, options: ReportOptions) -> Text {
   claim if succeeds { quote.parse returned _ and has_no_refusal() }
-  claim before switching.replay(pooled, _, _) {
+  claim before switching.replay(pooled, _) {
     pooled.size == names.size
       and last folders.check(checked) returned _
       and identical(checked, pooled)
@@ -172,21 +158,36 @@ fn pool_text(names: FolderNames, options: ReportOptions) -> Text {
   claim before pool_report.render(_, hourly) { hourly == options.hourly }
 
   var given = List<Folder>()
-  for name in names { given.push(read_folder(name, options.idle)) }
+  for name in names { given.push(read_folder(name)) }
 
   folders.check(given) catch clash { fail Failure { exit_code: 1, message: clash.reason } }
 
-  jobs = switching.replay(given, options.idle.seconds(), options.glance?.seconds())
+  jobs = switching.replay(given, limits)
   pool_report.render(jobs, options.hourly) catch pay.TooLarge(_) { fail huge_shortfall }
 }
 
+spec fn are_asked_for(limits: Limits, command: Command) -> Bool {
+  asked = match command {
+    :report(_, _, _, options) | :history(_, _, _, options) | :pool(_, _, options) => options
+  }
+
+  limits.idle == asked.idle.seconds() and limits.glance == asked.glance?.seconds()
+}
+
 fn run(command: Command) {
+  // Whatever the command, every figure comes from a log that was timed by her --idle and --glance.
+  claim before Ledger.finish(ledger) { are_asked_for(ledger.stopwatch.limits, command) }
+
   output = match command {
-    :report(quote_file, log, options) =>
-      report_text(read_quote(quote_file.text(), quote_file.path()), LogFile(log), options)
-    :history(quote_file, log, options) =>
-      history_text(read_quote(quote_file.text(), quote_file.path()), LogFile(log), options)
-    :pool(names, options) => pool_text(names, options)
+    :report(quote_file, log, options, limits) => {
+      job = read_quote(quote_file.text(), quote_file.path())
+      report_text(job, LogFile(log), limits.in_seconds(), options)
+    }
+    :history(quote_file, log, options, limits) => {
+      job = read_quote(quote_file.text(), quote_file.path())
+      history_text(job, LogFile(log), limits.in_seconds(), options)
+    }
+    :pool(names, options, limits) => pool_text(names, limits.in_seconds(), options)
   }
 
   io.with_stdout(print => print(output)) catch e {

@@ -6,7 +6,7 @@ import ./folders { Folder }
 import ./history { History }
 import ./ledger { Ledger, Work }
 import ./quote { Quote }
-import ./stopwatch { Seconds }
+import ./stopwatch { Limits, Seconds }
 import ./switching
 import ./visits { Charge, Stage }
 
@@ -335,6 +335,10 @@ fn Model.story(self, sentence: Int) -> List<Text> {
   story
 }
 
+fn limits_with(glance_limit: Seconds?) -> Limits {
+  Limits { idle: idle_limit, glance: glance_limit }
+}
+
 data Played { model: Model, job: Quote, ledger: Ledger, history: History }
 
 // Takes the session's steps in the model and in the program. Only the model is told of
@@ -352,7 +356,7 @@ fn play(
   }
 
   job = quote_of(session.sentences.map(count => (Int(count), "new")))
-  var ledger = Ledger.new(job, idle_limit, glance_limit), history = History.new(job)
+  var ledger = Ledger.new(job, limits_with(glance_limit)), history = History.new(job)
   for at, step in session.steps {
     action = model.take_step(step, "s{at}") else continue
     shorthand = "{model.now} {action}"
@@ -428,7 +432,7 @@ fn expect_same_charges_with_every_visit_logged(session: Session) {
   Played { model, job, .. } = play(session)
   if model.log.is_empty() { return }
   works = [model.log, model.log_with_every_visit].map(log => {
-    work = work_of(job, log.join(","), idle_limit: model.now)
+    work = work_of(job, log.join(","), Limits { idle: model.now })
     Work { ..work, charges: work.charges.map(charge => Charge { ..charge, event_number: 0 }) }
   })
 
@@ -536,8 +540,8 @@ fn expect_same_pooled_work(sessions: [Session], glance_limit: Seconds? = none) {
   })
 
   var ticks = List<Int>()
-  with_no_glance_limit = switching.replay(folders, idle_limit)
-  for at, job in switching.replay(folders, idle_limit, glance_limit) {
+  with_no_glance_limit = switching.replay(folders, limits_with(none))
+  for at, job in switching.replay(folders, limits_with(glance_limit)) {
     model = play(sessions[at], glance_limit, others_of(at, folders)).model
     expect_work_of(model, job.work)
     expect_only_glances_left_out(with_no_glance_limit[at].work, job.work)

@@ -1,5 +1,5 @@
 import ./events { InvalidEvent }
-import ./fixtures { quote_of }
+import ./fixtures { quote_of, usual_limits }
 import ./history { History }
 import ./ledger { Ledger }
 
@@ -8,7 +8,7 @@ fn shown(logged: Str) -> Text {
   fields = `"at":"2027-01-04T09:00:00Z","event":"suggestion","segment":"1"`
   event = events.parse("\{{fields},\"similarity\":{logged}}")
   job = quote_of([(10, "new")])
-  var ledger = Ledger.new(job, 300), history = History.new(job)
+  var ledger = Ledger.new(job, usual_limits), history = History.new(job)
   ledger.apply(event)
   history.record(ledger, event)
   text = history.render(job, ledger.finish(), [0])

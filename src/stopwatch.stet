@@ -3,6 +3,11 @@ import ./events { Action, Event }
 
 pub type Seconds = Int where it >= 0
 
+pub data Limits {
+  idle: Seconds,            // the most that one pause between her actions can count for
+  glance: Seconds? = none,  // the longest that a glance lasts, if any are left out
+}
+
 // The visits that she only stepped past, and the time that they would otherwise have counted.
 pub data Glances { count: Int = 0, seconds: Seconds = 0 }
 
@@ -12,9 +17,8 @@ pub fn Glances.add(edit self, more: Glances) {
 }
 
 pub type Stopwatch {
-  pub readonly idle_limit: Seconds,  // the most that one pause between her actions can count for
-  pub readonly glance_limit: Seconds?,  // the longest that a glance lasts, if any are left out
-  pub readonly last_action: Moment? = none,  // none while she's in no segment
+  pub readonly limits: Limits,
+  pub readonly last_action: Moment? = none,     // none while she's in no segment
   pub readonly has_just_arrived: Bool = false,  // her last action was a visit
   pub readonly worked: Seconds = 0,
   pub readonly idle: Seconds = 0,       // the parts of pauses that were over the limit
@@ -35,7 +39,7 @@ pub spec fn is_as_of(stopwatch: Stopwatch, now: Moment) -> Bool {
 
 // What the pause that's under way will count for so far.
 pub spec fn counted_by(stopwatch: Stopwatch, now: Moment) -> Int {
-  min(seconds_since(stopwatch.last_action, stopwatch.cut_at else now), stopwatch.idle_limit)
+  min(seconds_since(stopwatch.last_action, stopwatch.cut_at else now), stopwatch.limits.idle)
 }
 
 // The seconds worked or spent in glances by `now`, including those of the pause that's under way.
@@ -43,12 +47,11 @@ pub spec fn earned_by(stopwatch: Stopwatch, now: Moment) -> Int {
   stopwatch.worked + stopwatch.glances.seconds + counted_by(stopwatch, now)
 }
 
-pub fn Stopwatch.new(idle_limit: Seconds, glance_limit: Seconds? = none) -> Stopwatch {
-  claim result.worked == 0 and result.last_action is none and result.idle_limit == idle_limit
-  claim result.cut_at is none and result.lost == 0
-  claim result.glance_limit == glance_limit and result.glances == Glances {}
+pub fn Stopwatch.new(limits: Limits) -> Stopwatch {
+  claim result.worked == 0 and result.last_action is none and result.limits == limits
+  claim result.cut_at is none and result.lost == 0 and result.glances == Glances {}
 
-  Stopwatch { idle_limit, glance_limit }
+  Stopwatch { limits }
 }
 
 // Splits and merges aren't timed actions. If they were, one in a long pause would restart the
@@ -66,7 +69,7 @@ pub fn Stopwatch.cut_short(edit self, at: Moment) {
 // Returns the seconds that count so far in the pause since her last action.
 pub fn Stopwatch.pause_so_far(self, now: Moment) -> Seconds {
   previous = @last_action else return 0
-  min((@cut_at else now).seconds() - previous.seconds(), @idle_limit)
+  min((@cut_at else now).seconds() - previous.seconds(), @limits.idle)
 }
 
 spec fn seconds_since(start: Moment?, end: Moment) -> Int {
@@ -78,14 +81,14 @@ pub spec fn ends_glance(event: Event, stopwatch: Stopwatch) -> Bool {
   event.action is :visit(_) | :leave
     and stopwatch.last_action is not none
     and stopwatch.has_just_arrived
-    and stopwatch.glance_limit is some(limit)
+    and stopwatch.limits.glance is some(limit)
     and seconds_since(stopwatch.last_action, event.at) <= limit
 }
 
 // Says whether this event ends a visit that was only a glance. With no edit or confirmation in it,
 // a glance is a single pause. It's measured in full, whatever the idle limit or a cut leaves of it.
 fn Stopwatch.is_glance_ended_by(self, event: Event) -> Bool {
-  limit = @glance_limit else return false
+  limit = @limits.glance else return false
   arrival = @last_action else return false
   @has_just_arrived
     and event.action is :visit(_) | :leave
@@ -98,7 +101,7 @@ pub data Pause { worked: Seconds = 0, was_glance: Bool = false }
 // Events have to come in order of time.
 pub fn Stopwatch.observe(edit self, event: Event) -> Pause {
   claim @worked == old @worked + result.worked
-  claim result.worked <= @idle_limit
+  claim result.worked <= @limits.idle
   claim result.was_glance == ends_glance(event, old self)
   claim if event.action is :split(_) | :merge(_) | :auto_copy(_) | :suggestion(_) {
     result.worked == 0 and self == old self
@@ -106,11 +109,11 @@ pub fn Stopwatch.observe(edit self, event: Event) -> Pause {
 
   // A pause lasts until this action, unless it was cut short. It counts in full, up to the limit,
   // and the rest of it is idle. In a glance, what would have counted is set aside.
-  claim @idle_limit == old @idle_limit and @glance_limit == old @glance_limit
+  claim @limits == old @limits
   claim if event.action is :visit(_) | :leave | :edit_text(_) | :confirm(_) {
     waited = seconds_since(old @last_action, old @cut_at else event.at)
-    counted = min(waited, @idle_limit)
-    uncut = min(seconds_since(old @last_action, event.at), @idle_limit)
+    counted = min(waited, @limits.idle)
+    uncut = min(seconds_since(old @last_action, event.at), @limits.idle)
     @idle == old @idle + waited - counted
       and (@last_action else event.at) == event.at
       and @cut_at is none
@@ -145,7 +148,7 @@ pub fn Stopwatch.observe(edit self, event: Event) -> Pause {
 
   // Each time is cut to a whole second, and not each pause, so that no fractions are lost.
   pause: Seconds = end.seconds() - previous.seconds()
-  counted = min(pause, @idle_limit)
+  counted = min(pause, @limits.idle)
   @idle += pause - counted
   @last_action = if event.action is :leave { none } else { event.at }
 
@@ -156,6 +159,6 @@ pub fn Stopwatch.observe(edit self, event: Event) -> Pause {
   }
 
   @worked += counted
-  @lost += min(event.at.seconds() - previous.seconds(), @idle_limit) - counted
+  @lost += min(event.at.seconds() - previous.seconds(), @limits.idle) - counted
   Pause { worked: counted }
 }

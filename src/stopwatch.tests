@@ -6,7 +6,7 @@ const merge: Action = :merge(Merge { left: "1", right: "2", into: "1" })
 
 // Returns a stopwatch that has observed actions at these milliseconds.
 fn timed(actions: [(Int, Action)], glance_limit: Seconds? = none) -> Stopwatch {
-  var stopwatch = Stopwatch.new(60, glance_limit)
+  var stopwatch = Stopwatch.new(Limits { idle: 60, glance: glance_limit })
   for (ms, action) in actions {
     _ = stopwatch.observe(Event { at: Moment.from_ms(ms), action })
   }

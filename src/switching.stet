@@ -3,7 +3,7 @@ import ./events { Action, Event }
 import ./folders { Folder }
 import ./ledger { Ledger, after_observing }
 import ./pool { Job }
-import ./stopwatch { Seconds, Stopwatch, earned_by, is_as_of, is_running }
+import ./stopwatch { Limits, Stopwatch, earned_by, is_as_of, is_running }
 
 // A `leave` says that she has stopped work on one job, and not that she was in it until then.
 table moves_her_there(action: Action) -> Bool {
@@ -28,8 +28,7 @@ proof fn time_passes_once(desk: Desk, from: Moment, to: Moment) {
 }
 
 spec fn is_same_but_for_cut(after: Stopwatch, before: Stopwatch) -> Bool {
-  after.idle_limit == before.idle_limit
-    and after.glance_limit == before.glance_limit
+  after.limits == before.limits
     and after.last_action == before.last_action
     and after.has_just_arrived == before.has_just_arrived
     and after.worked == before.worked
@@ -42,8 +41,7 @@ spec fn is_same_but_for_cut(after: Stopwatch, before: Stopwatch) -> Bool {
 // It has the same glances.
 spec fn is_cut_from(pooled: Stopwatch, alone: Stopwatch) -> Bool {
   alone.cut_at is none
-    and pooled.idle_limit == alone.idle_limit
-    and pooled.glance_limit == alone.glance_limit
+    and pooled.limits == alone.limits
     and pooled.last_action == alone.last_action
     and pooled.has_just_arrived == alone.has_just_arrived
     and pooled.glances.count == alone.glances.count
@@ -125,7 +123,7 @@ spec fn all_happen_between(folders: [Folder], start: Moment, end: Moment) -> Boo
   }
 }
 
-pub fn replay(folders: [Folder], idle_limit: Seconds, glance_limit: Seconds? = none) -> List<Job> {
+pub fn replay(folders: [Folder], limits: Limits) -> List<Job> {
   claim result.size == folders.size
   claim every at, job in result {
     job.folder == folders[at].name and job.quote == folders[at].quote
@@ -139,16 +137,14 @@ pub fn replay(folders: [Folder], idle_limit: Seconds, glance_limit: Seconds? = n
     }
   }
 
-  claim before Ledger.new(_, idle, glance) { idle == idle_limit and glance == glance_limit }
+  claim before Ledger.finish(ledger) { ledger.stopwatch.limits == limits }
   claim if succeeds { Ledger.apply never failed }
 
   // Nothing is cut from a job that's pooled alone.
   claim if folders.size == 1 { Ledger.cut_short never called }
 
   var ledgers = List<Ledger>()
-  for folder in folders {
-    ledgers.push(Ledger.new(folder.quote, idle_limit, glance_limit))
-  }
+  for folder in folders { ledgers.push(Ledger.new(folder.quote, limits)) }
 
   var desk = Desk { ledgers }
   places = in_order_of_time(folders)
@@ -158,6 +154,7 @@ pub fn replay(folders: [Folder], idle_limit: Seconds, glance_limit: Seconds? = n
     invariant desk.ledgers.size == folders.size and (folders.size > 1 or desk.current == 0)
     invariant now == if done == 0 { began } else { places[done - 1].at }
     invariant every ledger in desk.ledgers { is_as_of(ledger.stopwatch, now) }
+    invariant every ledger in desk.ledgers { ledger.stopwatch.limits == limits }
     invariant total_earned(desk.ledgers, now) <= now.seconds() - began.seconds()
 
     proof time_passes_once(desk, now, place.at)

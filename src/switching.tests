@@ -1,10 +1,10 @@
-import ./fixtures { folder_of, quote_file, usual_bands }
+import ./fixtures { folder_of, quote_file, usual_bands, usual_limits }
 
 const quoted = quote_file(usual_bands, [(10, "new"), (30, "fuzzy")])
 
 // Lists each job's charges, as their sentences' ids and their seconds.
 fn charged(logs: [Str]) -> List<Text> {
-  jobs = replay(logs.map(log => folder_of("job", quoted, log)), 300)
+  jobs = replay(logs.map(log => folder_of("job", quoted, log)), usual_limits)
   jobs.map(job => job.work.charges.map(each => "{each.sentence + 1}: {each.seconds}").join(", "))
 }
 
@@ -36,7 +36,7 @@ test "at the same instant, the job given later comes last" {
 test "a fraction of a second settles the order before the order of the jobs does" {
   var later = folder_of("job", quoted, "0 visit 1, 60 leave")
   later.events[0].at += 1us
-  jobs = replay([later, folder_of("job", quoted, "0 visit 1, 10 leave")], 300)
+  jobs = replay([later, folder_of("job", quoted, "0 visit 1, 10 leave")], usual_limits)
   expect jobs.map(job => Int(job.work.charges[0].seconds)) == [60, 0]
 }
 
@@ -48,7 +48,11 @@ test "a merge gets only the part of a pause between it and her move to another j
 
 test "a cut doesn't make a glance, and takes nothing from one that would have counted alone" {
   logs = ["0 visit 1, 5 visit 2, 30 leave", "3 visit 1, 3 edit 1, 6 edit 1"]
-  work = replay(logs.map(log => folder_of("job", quoted, log)), 300, glance_limit: 5)[0].work
+  work = replay(logs.map(log => folder_of("job", quoted, log)), Limits {
+    ..usual_limits,
+    glance: 5,
+  })[0].work
+
   expect work.charges.map(each => (Int(each.sentence), Int(each.seconds))) == [(1, 1)]
   expect work.glances.count == 1 and work.glances.seconds == 3
   expect work.lost == 24
