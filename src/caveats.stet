@@ -1,28 +1,25 @@
 // The notes that end a report.
 import ./display { clock }
 import ./ledger { Work }
-import ./stopwatch { Glances, Seconds }
+import ./stopwatch { LeftOut, Seconds }
 
 // What makes the figures less sure than they look, totaled over some jobs.
 pub data Caveats {
   unfinished: Int = 0,
   estimated: Seconds = 0,
-  idle: Seconds = 0,
-  glances: Glances = Glances {},
+  left_out: LeftOut = LeftOut {},
   unvisited_actions: Int = 0,
-  lost: Seconds = 0,
 }
 
 pub fn Caveats.add(edit self, work: Work) {
   @unfinished += work.unfinished.size
   @estimated += work.charges.sum(charge => if charge.is_estimate { charge.seconds } else { 0 })
-  @idle += work.idle
-  @glances.add(work.glances)
+  @left_out.add(work.left_out)
   @unvisited_actions += work.unvisited_actions
-  @lost += work.lost
 }
 
 pub fn Caveats.notes(self) -> Text {
+  LeftOut { over_idle_limit, after_switching, glances } = @left_out
   var text = ""
   if @unfinished > 0 {
     sentences = @unfinished.with_noun("sentence")
@@ -33,13 +30,13 @@ pub fn Caveats.notes(self) -> Text {
     text.add("Note: {clock(@estimated)} in merged sentences was shared out by word count.\n")
   }
 
-  if @idle > 0 {
-    text.add("Note: {clock(@idle)} of long pauses was left out.\n")
+  if over_idle_limit > 0 {
+    text.add("Note: {clock(over_idle_limit)} of long pauses was left out.\n")
   }
 
-  if @glances.count > 0 {
-    glances = @glances.count.with_noun("glance")
-    text.add("Note: {clock(@glances.seconds)} in {glances} was left out.\n")
+  if glances.count > 0 {
+    counted = glances.count.with_noun("glance")
+    text.add("Note: {clock(glances.seconds)} in {counted} was left out.\n")
   }
 
   if @unvisited_actions > 0 {
@@ -47,8 +44,8 @@ pub fn Caveats.notes(self) -> Text {
     text.add("Note: {actions} came with no visit, and earned that segment no time.\n")
   }
 
-  if @lost > 0 {
-    text.add("Note: {clock(@lost)} was left out after you moved to another job.\n")
+  if after_switching > 0 {
+    text.add("Note: {clock(after_switching)} was left out after you moved to another job.\n")
   }
 
   text

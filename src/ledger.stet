@@ -5,7 +5,7 @@ import ./ledger_rules {
   has_stayed, is_hers, is_refused, is_visit_charged, is_visiting, keeps_its_rule, takes_her_to,
 }
 import ./quote { Quote, quoted_words }
-import ./stopwatch { Glances, Limits, Seconds, Stopwatch }
+import ./stopwatch { LeftOut, Limits, Seconds, Stopwatch }
 import ./visits { Charge, Reshaping, Visit, seconds_of }
 
 pub type Ledger {
@@ -39,9 +39,7 @@ pub type Ledger {
 // What the whole log comes to.
 pub data Work {
   charges: List<Charge>,
-  idle: Seconds,
-  lost: Seconds,  // what was left out because she had moved to another job
-  glances: Glances,
+  left_out: LeftOut,
   unvisited_actions: Int,
   unfinished: Set<Size>,  // sentences with words that are still unconfirmed or under repair
 }
@@ -209,7 +207,7 @@ pub fn Ledger.finish(self) -> Work {
   }
 
   claim result.charges.sum(charge => charge.seconds) == @stopwatch.worked
-  claim result.glances == @stopwatch.glances
+  claim result.left_out == @stopwatch.left_out
   claim result.charges == @charges or is_visit_charged(result.charges, @charges, @visit)
   claim every sentence: Int {
     if not is_visiting(@visit, sentence) {
@@ -219,9 +217,7 @@ pub fn Ledger.finish(self) -> Work {
 
   Work {
     charges: if @visit is some(visit) { @charges + visit.charges() } else { @charges },
-    idle: @stopwatch.idle,
-    lost: @stopwatch.lost,
-    glances: @stopwatch.glances,
+    left_out: @stopwatch.left_out,
     unvisited_actions: @unvisited_actions,
     unfinished: @document.unfinished_sentences(),
   }

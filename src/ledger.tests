@@ -1,4 +1,5 @@
 import ./fixtures { quote_of, usual_limits, work_of }
+import ./stopwatch { Glances }
 
 fn replay(log: Str, glance_limit: Seconds? = none) -> Work {
   job = quote_of([(10, "new"), (30, "fuzzy"), (10, "fuzzy")])
@@ -129,7 +130,7 @@ test "a copy is unfinished only while it's under repair" {
 test "a glance ends the visit before it, and its time goes to no sentence" {
   log = "0 visit 1, 10 visit 2, 12 visit 3, 15 leave"
   expect charged(log, glance_limit: 2) == "1 drafting 10, 3 drafting 3"
-  expect replay(log, glance_limit: 2).glances == Glances { count: 1, seconds: 2 }
+  expect replay(log, glance_limit: 2).left_out.glances == Glances { count: 1, seconds: 2 }
 }
 
 test "an edit or a confirmation anywhere in the job makes a short visit work" {
@@ -140,7 +141,7 @@ test "an edit or a confirmation anywhere in the job makes a short visit work" {
 test "a glance at a merged segment is one glance, through any suggestion, copy, split or merge" {
   action = each("suggest m", "copy 3 m", "split m 5 a b", "merge m 3 n")
   work = replay("0 merge 1 2 m, 0 visit m, 1 {action}, 2 leave", glance_limit: 2)
-  expect work.charges.is_empty() and work.glances == Glances { count: 1, seconds: 2 }
+  expect work.charges.is_empty() and work.left_out.glances == Glances { count: 1, seconds: 2 }
 }
 
 test "a visit that's open when the log ends isn't a glance" {

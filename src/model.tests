@@ -76,7 +76,7 @@ data Model {
   stay: Stay? = none,
   seconds: Map<(Int, Stage), Int> = Map(),
   ticks: List<Int> = [],  // the time of each second that counted, in any stay
-  idle: Int = 0,
+  over_idle_limit: Int = 0,
   glances: List<List<Int>> = [],  // the time of each second that each would have counted
   unvisited_actions: Int = 0,
   lines: List<Line> = [],
@@ -119,7 +119,7 @@ fn Model.act(edit self) {
   end = min(@now, cuts.map(other => other.at).min() else @now)
   if edit @stay is some(stay) {
     for tick in @last_action..min(end, @last_action + idle_limit) { stay.ticks.push(tick) }
-    @idle += max(end - @last_action - idle_limit, 0)
+    @over_idle_limit += max(end - @last_action - idle_limit, 0)
   }
 
   @last_action = @now
@@ -378,9 +378,9 @@ fn expect_work_of(model: Model, work: Work) {
   }
 
   expect seconds == model.seconds
-  expect work.idle == model.idle
-  expect work.glances.count == model.glances.size
-  expect work.glances.seconds == model.glances.sum(ticks => ticks.size)
+  expect work.left_out.over_idle_limit == model.over_idle_limit
+  expect work.left_out.glances.count == model.glances.size
+  expect work.left_out.glances.seconds == model.glances.sum(ticks => ticks.size)
   expect work.unvisited_actions == model.unvisited_actions
   unfinished = model.words.filter(word => word.is_unfinished())
   expect work.unfinished == Set.of(unfinished.map(word => Size(word.sentence)))
@@ -495,12 +495,13 @@ test "long chains of splits, merges and copies in one visit match the model" (se
 fn expect_only_glances_left_out(all: Work, kept: Work) {
   visits = Set.of(kept.charges.map(charge => charge.event_number))
   expect kept.charges == all.charges.filter(charge => visits.has(charge.event_number))
-  expect kept.charges.sum(charge => charge.seconds) + kept.glances.seconds
+  expect kept.charges.sum(charge => charge.seconds) + kept.left_out.glances.seconds
     == all.charges.sum(charge => charge.seconds)
   expect Set.of(all.charges.map(charge => charge.event_number)).size
-    == visits.size + kept.glances.count
+    == visits.size + kept.left_out.glances.count
   expect kept.unfinished == all.unfinished
-  expect kept.idle == all.idle and kept.unvisited_actions == all.unvisited_actions
+  expect kept.left_out.over_idle_limit == all.left_out.over_idle_limit
+    and kept.unvisited_actions == all.unvisited_actions
 }
 
 fn expect_same_with_glance_limit(session: Session, limit: GlanceLimit) {
@@ -549,7 +550,7 @@ fn expect_same_pooled_work(sessions: [Session], glance_limit: Seconds? = none) {
 
     // Pooling adds no time to a job, and the last note has all that it takes away.
     separate = alone[at].ledger.finish()
-    expect job.work.charges.sum(charge => charge.seconds) + job.work.lost
+    expect job.work.charges.sum(charge => charge.seconds) + job.work.left_out.after_switching
       == separate.charges.sum(charge => charge.seconds)
     if sessions.size == 1 { expect job.work == separate }
   }

@@ -6,7 +6,7 @@ import ./pool
 import ./pool_report
 import ./quote { Amount, Percent, Rate }
 import ./report
-import ./stopwatch { Glances }
+import ./stopwatch { LeftOut }
 import ./visits { Charge, Stage }
 
 // A word's full price is whole cents, so the model counts money in 10,000ths of a cent.
@@ -270,7 +270,7 @@ fn Job.loaded(self, folder: Str) -> pool.Job {
     }
   }
 
-  work = Work { charges, idle: 0, lost: 0, glances: Glances {}, unvisited_actions: 0, unfinished }
+  work = Work { charges, left_out: LeftOut {}, unvisited_actions: 0, unfinished }
   pool.Job { folder, quote: quoted, work }
 }
 

@@ -11,20 +11,31 @@ pub data Limits {
 // The visits that she only stepped past, and the time that they would otherwise have counted.
 pub data Glances { count: Int = 0, seconds: Seconds = 0 }
 
-pub fn Glances.add(edit self, more: Glances) {
+fn Glances.add(edit self, more: Glances) {
   @count += more.count
   @seconds += more.seconds
+}
+
+// The time during her visits that isn't counted as work.
+pub data LeftOut {
+  over_idle_limit: Seconds = 0,  // the ends of long pauses
+  after_switching: Seconds = 0,  // what would have counted if she hadn't moved to another job
+  glances: Glances = Glances {},
+}
+
+pub fn LeftOut.add(edit self, more: LeftOut) {
+  @over_idle_limit += more.over_idle_limit
+  @after_switching += more.after_switching
+  @glances.add(more.glances)
 }
 
 pub type Stopwatch {
   pub readonly limits: Limits,
   pub readonly last_action: Moment? = none,     // none while she's in no segment
   pub readonly has_just_arrived: Bool = false,  // her last action was a visit
+  pub readonly cut_at: Moment? = none,          // when she moved to another job, if not back since
   pub readonly worked: Seconds = 0,
-  pub readonly idle: Seconds = 0,       // the parts of pauses that were over the limit
-  pub readonly cut_at: Moment? = none,  // when she moved to another job, if not back since
-  pub readonly lost: Seconds = 0,       // what would have counted if no pause had been cut short
-  pub readonly glances: Glances = Glances {},
+  pub readonly left_out: LeftOut = LeftOut {},
 }
 
 pub spec fn is_running(stopwatch: Stopwatch) -> Bool {
@@ -44,12 +55,12 @@ pub spec fn counted_by(stopwatch: Stopwatch, now: Moment) -> Int {
 
 // The seconds worked or spent in glances by `now`, including those of the pause that's under way.
 pub spec fn earned_by(stopwatch: Stopwatch, now: Moment) -> Int {
-  stopwatch.worked + stopwatch.glances.seconds + counted_by(stopwatch, now)
+  stopwatch.worked + stopwatch.left_out.glances.seconds + counted_by(stopwatch, now)
 }
 
 pub fn Stopwatch.new(limits: Limits) -> Stopwatch {
   claim result.worked == 0 and result.last_action is none and result.limits == limits
-  claim result.cut_at is none and result.lost == 0 and result.glances == Glances {}
+  claim result.cut_at is none and result.left_out == LeftOut {}
 
   Stopwatch { limits }
 }
@@ -108,25 +119,26 @@ pub fn Stopwatch.observe(edit self, event: Event) -> Pause {
   }
 
   // A pause lasts until this action, unless it was cut short. It counts in full, up to the limit,
-  // and the rest of it is idle. In a glance, what would have counted is set aside.
+  // and the rest of it is left out. In a glance, what would have counted is set aside.
   claim @limits == old @limits
   claim if event.action is :visit(_) | :leave | :edit_text(_) | :confirm(_) {
     waited = seconds_since(old @last_action, old @cut_at else event.at)
     counted = min(waited, @limits.idle)
     uncut = min(seconds_since(old @last_action, event.at), @limits.idle)
-    @idle == old @idle + waited - counted
+    (was, now) = (old @left_out, @left_out)
+    now.over_idle_limit == was.over_idle_limit + waited - counted
       and (@last_action else event.at) == event.at
       and @cut_at is none
       and @has_just_arrived == (event.action is :visit(_))
       and if ends_glance(event, old self) {
         result.worked == 0
-          and @lost == old @lost
-          and @glances.count == old @glances.count + 1
-          and @glances.seconds == old @glances.seconds + counted
+          and now.after_switching == was.after_switching
+          and now.glances.count == was.glances.count + 1
+          and now.glances.seconds == was.glances.seconds + counted
       } else {
         result.worked == counted
-          and @lost == old @lost + uncut - counted
-          and @glances == old @glances
+          and now.after_switching == was.after_switching + uncut - counted
+          and now.glances == was.glances
       }
   }
 
@@ -149,16 +161,16 @@ pub fn Stopwatch.observe(edit self, event: Event) -> Pause {
   // Each time is cut to a whole second, and not each pause, so that no fractions are lost.
   pause: Seconds = end.seconds() - previous.seconds()
   counted = min(pause, @limits.idle)
-  @idle += pause - counted
+  @left_out.over_idle_limit += pause - counted
   @last_action = if event.action is :leave { none } else { event.at }
 
-  // Nothing is lost by cutting a glance short, since it wouldn't have counted anyway.
+  // Switching takes nothing from a glance, since it wouldn't have counted anyway.
   if is_glance {
-    @glances.add(Glances { count: 1, seconds: counted })
+    @left_out.glances.add(Glances { count: 1, seconds: counted })
     return Pause { was_glance: true }
   }
 
   @worked += counted
-  @lost += min(event.at.seconds() - previous.seconds(), @limits.idle) - counted
+  @left_out.after_switching += min(event.at.seconds() - previous.seconds(), @limits.idle) - counted
   Pause { worked: counted }
 }

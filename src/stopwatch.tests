@@ -16,30 +16,31 @@ fn timed(actions: [(Int, Action)], glance_limit: Seconds? = none) -> Stopwatch {
 
 test "time runs from a visit until she leaves" {
   stopwatch = timed([(0, edit_text), (5_000, visit), (25_000, :leave), (40_000, edit_text)])
-  expect stopwatch.worked == 20 and stopwatch.idle == 0
+  expect stopwatch.worked == 20 and stopwatch.left_out.over_idle_limit == 0
 }
 
 test "a long pause counts only up to the limit" {
   stopwatch = timed([(0, visit), (60_000, edit_text), (160_000, :leave)])
-  expect stopwatch.worked == 120 and stopwatch.idle == 40
+  expect stopwatch.worked == 120 and stopwatch.left_out.over_idle_limit == 40
 }
 
 test "a merge neither shortens a pause nor extends the log" {
   stopwatch = timed([(0, visit), (50_000, merge), (100_000, edit_text), (130_000, merge)])
-  expect stopwatch.worked == 60 and stopwatch.idle == 40
+  expect stopwatch.worked == 60 and stopwatch.left_out.over_idle_limit == 40
 }
 
 test "fractions of a second add up" {
   stopwatch = timed([(0, visit), (700, edit_text), (1_400, edit_text), (2_100, :leave)])
-  expect stopwatch.worked == 2 and stopwatch.idle == 0
+  expect stopwatch.worked == 2 and stopwatch.left_out.over_idle_limit == 0
 }
 
-// Returns the seconds worked, idle and lost in a pause of 100, which is cut short at these times.
+// Returns the seconds worked, over the idle limit and after switching, in a pause of 100 that's cut
+// short at these times.
 fn cut_short_at(cuts: [Int]) -> (Int, Int, Int) {
   var stopwatch = timed([(0, visit)])
   for cut in cuts { stopwatch.cut_short(Moment.from_seconds(cut)) }
   _ = stopwatch.observe(Event { at: Moment.from_seconds(100), action: edit_text })
-  (stopwatch.worked, stopwatch.idle, stopwatch.lost)
+  (stopwatch.worked, stopwatch.left_out.over_idle_limit, stopwatch.left_out.after_switching)
 }
 
 test "a pause ends at its first cut, and the limit applies to what remains" {
@@ -52,18 +53,18 @@ test "a pause ends at its first cut, and the limit applies to what remains" {
 test "a glance is measured between whole seconds, and a longer visit counts in full" {
   end = each(visit, :leave)
   short = timed([(0, visit), (2_900, end)], glance_limit: 2)
-  expect short.worked == 0 and short.glances == Glances { count: 1, seconds: 2 }
+  expect short.worked == 0 and short.left_out.glances == Glances { count: 1, seconds: 2 }
   longer = timed([(900, visit), (3_000, end)], glance_limit: 2)
-  expect longer.worked == 3 and longer.glances == Glances {}
+  expect longer.worked == 3 and longer.left_out.glances == Glances {}
 }
 
 test "a short pause before or after an edit isn't a glance" {
   stopwatch = timed([(0, visit), (1_000, edit_text), (2_000, :leave)], glance_limit: 2)
-  expect stopwatch.worked == 2 and stopwatch.glances == Glances {}
+  expect stopwatch.worked == 2 and stopwatch.left_out.glances == Glances {}
 }
 
 test "there's no glance while she's in no segment" {
   stopwatch =
     timed([(0, :leave), (0, visit), (0, :leave), (1_000, :leave), (1_000, visit)], glance_limit: 2)
-  expect stopwatch.worked == 0 and stopwatch.glances == Glances { count: 1, seconds: 0 }
+  expect stopwatch.worked == 0 and stopwatch.left_out.glances == Glances { count: 1, seconds: 0 }
 }

@@ -32,21 +32,19 @@ spec fn is_same_but_for_cut(after: Stopwatch, before: Stopwatch) -> Bool {
     and after.last_action == before.last_action
     and after.has_just_arrived == before.has_just_arrived
     and after.worked == before.worked
-    and after.idle == before.idle
-    and after.lost == before.lost
-    and after.glances == before.glances
+    and after.left_out == before.left_out
 }
 
-// Says whether a job has no more time than it would have alone, and `lost` has the difference.
-// It has the same glances.
+// Says whether a job has no more time than it would have alone, and the difference is what it left
+// out after switching. It has as many glances.
 spec fn is_cut_from(pooled: Stopwatch, alone: Stopwatch) -> Bool {
   alone.cut_at is none
     and pooled.limits == alone.limits
     and pooled.last_action == alone.last_action
     and pooled.has_just_arrived == alone.has_just_arrived
-    and pooled.glances.count == alone.glances.count
+    and pooled.left_out.glances.count == alone.left_out.glances.count
     and pooled.worked <= alone.worked
-    and pooled.lost == alone.worked - pooled.worked
+    and pooled.left_out.after_switching == alone.worked - pooled.worked
 }
 
 // A cut changes nothing that `is_cut_from` looks at, and this shows that it stays true through the

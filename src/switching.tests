@@ -54,6 +54,6 @@ test "a cut doesn't make a glance, and takes nothing from one that would have co
   })[0].work
 
   expect work.charges.map(each => (Int(each.sentence), Int(each.seconds))) == [(1, 1)]
-  expect work.glances.count == 1 and work.glances.seconds == 3
-  expect work.lost == 24
+  expect work.left_out.glances.count == 1 and work.left_out.glances.seconds == 3
+  expect work.left_out.after_switching == 24
 }
