@@ -4,6 +4,7 @@ import ./events { AutoCopy, Event, InvalidEvent }
 import ./ledger_rules {
   has_stayed, is_hers, is_refused, is_visit_charged, is_visiting, keeps_its_rule, takes_her_to,
 }
+import ./never_run/observing { after_observing }
 import ./quote { Quote, quoted_words }
 import ./stopwatch { LeftOut, Limits, Seconds, Stopwatch }
 import ./visits { Charge, Reshaping, Visit, seconds_of }
@@ -42,12 +43,6 @@ pub data Work {
   left_out: LeftOut,
   unvisited_actions: Int,
   unfinished: Set<Size>,  // sentences with words that are still unconfirmed or under repair
-}
-
-// Only a claim calls this, since a claim can't call a method that edits.
-pub fn after_observing(take stopwatch: Stopwatch, event: Event) -> Stopwatch {
-  _ = stopwatch.observe(event)
-  stopwatch
 }
 
 pub fn Ledger.new(quote: Quote, limits: Limits) -> Ledger {

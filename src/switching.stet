@@ -1,7 +1,8 @@
 // Replays several jobs' logs side by side, so that time in one isn't also counted in another.
 import ./events { Action, Event }
 import ./folders { Folder }
-import ./ledger { Ledger, after_observing }
+import ./ledger { Ledger }
+import ./never_run/observing { after_observing }
 import ./pool { Job }
 import ./stopwatch { Limits, Stopwatch, earned_by, is_as_of, is_running }
 
@@ -33,28 +34,6 @@ spec fn is_same_but_for_cut(after: Stopwatch, before: Stopwatch) -> Bool {
     and after.has_just_arrived == before.has_just_arrived
     and after.worked == before.worked
     and after.left_out == before.left_out
-}
-
-// Says whether a job has no more time than it would have alone, and the difference is what it left
-// out after switching. It has as many glances.
-spec fn is_cut_from(pooled: Stopwatch, alone: Stopwatch) -> Bool {
-  alone.cut_at is none
-    and pooled.limits == alone.limits
-    and pooled.last_action == alone.last_action
-    and pooled.has_just_arrived == alone.has_just_arrived
-    and pooled.left_out.glances.count == alone.left_out.glances.count
-    and pooled.worked <= alone.worked
-    and pooled.left_out.after_switching == alone.worked - pooled.worked
-}
-
-// A cut changes nothing that `is_cut_from` looks at, and this shows that it stays true through the
-// job's own events too. It's never run, and is code because a claim can't call a method that edits.
-pub fn pooling_adds_no_time(edit pooled: Stopwatch, edit alone: Stopwatch, event: Event) {
-  proved require is_cut_from(pooled, alone) and is_as_of(pooled, event.at)
-  claim is_cut_from(pooled, alone)
-
-  _ = pooled.observe(event)
-  _ = alone.observe(event)
 }
 
 fn Desk.apply(edit self, job: Size, event: Event) {

@@ -1,11 +1,11 @@
 // Proves that leaving out glances does no harm, by following one log in two ledgers, of which only
 // `trimmed` has a glance limit. None of this is ever run. Some of it is code because a claim can't
 // call a method that edits, or rely on one that may panic.
-import ./events { Event }
-import ./ledger { Ledger, Work }
-import ./quote { Quote }
-import ./stopwatch { Limits }
-import ./visits { seconds_of }
+import ../events { Event }
+import ../ledger { Ledger, Work }
+import ../quote { Quote }
+import ../stopwatch { Limits }
+import ../visits { seconds_of }
 
 // Says whether two ledgers have reached the same point, and no sentence has more time in the first.
 spec fn is_trimmed_from(trimmed: Ledger, full: Ledger) -> Bool {
