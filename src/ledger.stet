@@ -115,18 +115,15 @@ fn Ledger.reshape(edit self, event: Event) {
   proved require event.action is :split(_) | :merge(_)
   claim if succeeds { has_stayed(event, old self, self) }
 
-  var replaced = List<Text>(), made = List<Text>()
+  seconds = (@visit?.seconds else 0) + @stopwatch.pause_so_far(event.at)
+  reshaping = Reshaping { event_number: @event_count, at: event.at, seconds }
   if event.action is :split(split) {
     @document.split(split)
-    (replaced, made) = ([split.segment], [split.left, split.right])
+    visits.follow(edit @visit, [split.segment], [split.left, split.right], reshaping)
   } else if event.action is :merge(merge) {
     @document.merge(merge)
-    (replaced, made) = ([merge.left, merge.right], [merge.into])
+    visits.follow(edit @visit, [merge.left, merge.right], [merge.into], reshaping)
   }
-
-  edit visit = @visit else return
-  seconds = visit.seconds + @stopwatch.pause_so_far(event.at)
-  visit.follow(replaced, made, Reshaping { event_number: @event_count, at: event.at, seconds })
 }
 
 fn mark_as_copied(edit segment: Segment) {

@@ -33,11 +33,13 @@ pub data Visit {
 // that, no segment is, even one with the same id and words.
 pub fn Visit.is_to(self, id: Str) -> Bool { @became.is_empty() and id == @id }
 
-// Keeps track of what her segment has become, in case she goes on to work there.
-pub fn Visit.follow(edit self, replaced: [Text], made: [Text], reshaping: Reshaping) {
-  if not replaced.any(id => @is_to(id) or @became.has(id)) { return }
-  for id in replaced { @became.swap_remove(id) }
-  for id in made { @became[id] = reshaping }
+// Keeps track of what her segment has become, if she's in one, in case she goes on to work there.
+// It's inline because a log of nothing but splits and merges is about 5% slower otherwise.
+pub inline fn follow(edit under_way: Visit?, replaced: [Str], made: [Str], reshaping: Reshaping) {
+  edit visit = under_way else return
+  if not replaced.any(id => visit.is_to(id) or visit.became.has(id)) { return }
+  for id in replaced { visit.became.swap_remove(id) }
+  for id in made { visit.became[id] = reshaping }
 }
 
 // One piece's part of a visit.
