@@ -20,7 +20,6 @@
 ## Other rules
 
 ### Reading the files
-- The quote and the log have the program's own formats, so an editor's export has to be converted.
 - The quote may have no unknown fields. The log's are skipped, as are its blank lines, but an unknown
   event is refused. An empty log is accepted.
 - A word rate has at most four decimal places, and a percentage two.

@@ -7,6 +7,7 @@ pub const sample_quote: [u8] = embed "../sample/quote.json"
 pub const sample_log: [u8] = embed "../sample/log.jsonl"
 const sample_report: [u8] = embed "../sample/report.txt"
 const sample_history: [u8] = embed "../sample/history.txt"
+const readme: [u8] = embed "../README.md"
 
 pub const long_pause = `
   {"at": "2027-01-04T09:00:00Z", "event": "visit", "segment": "1"}
@@ -55,6 +56,16 @@ test "the sample's history, whole or for one sentence" with scenarios {
     expect whole.starts_with("{first}\nSentence 2: ")
     expect run_command("history quote log --sentence 2a")
       == refused(2, `the quote has no sentence "2a"`)
+  })
+}
+
+test "README.md shows the sample's files, and what the commands print for them" with scenarios {
+  with_sample(() => {
+    shown = readme.utf8_lossy().replace("\n    ", "\n")
+    expect shown.contains(sample_quote.utf8_lossy())
+    expect shown.contains(sample_log.utf8_lossy().lines()[..10].join("\n"))
+    printed = run_command(each("report quote log", "history quote log --sentence 7"))
+    expect printed.exit_code == 0 and shown.contains("It prints this:\n\n{printed.stdout}\n")
   })
 }
 
