@@ -32,6 +32,13 @@ test "a copy is reviewed until she edits it, and under repair until she confirms
   ) == "3 review 4, 3 repair 6, 3 repair 7, 3 review 2"
 }
 
+test "a copy is unfinished only while it's under repair" {
+  copied = "0 confirm 1, 0 confirm 2, 0 copy 1 3"
+  expect replay("{copied}, 1 visit 3, 5 leave").unfinished.is_empty()
+  expect replay("{copied}, 1 visit 3, 5 edit 3").unfinished == Set.of([Size(2)])
+  expect replay("{copied}, 1 visit 3, 5 edit 3, 6 confirm 3, 7 edit 3").unfinished.is_empty()
+}
+
 test "a copy that arrives as she enters is repaired, but one that follows her draft isn't" {
   expect charged("0 visit 3, 0 copy 1 3, 20 edit 3, 30 leave") == "3 repair 30"
   expect charged("0 visit 3, 20 edit 3, 25 copy 1 3, 30 leave") == "3 drafting 30"
@@ -110,23 +117,6 @@ test "merging a copy into her segment isn't a visit to it" {
   expect charged("0 copy 1 3, 0 visit 2, 10 merge 2 3 m, 60 leave") == "2 drafting 60"
 }
 
-test "events that can't have happened are refused" {
-  expect replay("5 visit 1, 4 suggest 1") fails InvalidEvent {
-    reason: "its time is earlier than the event before it",
-  }
-
-  expect replay("0 copy 1 1") fails InvalidEvent { reason: `segment "1" can't be copied to itself` }
-  action = each("visit 2", "edit 2", "confirm 2", "suggest 2", "copy 2 3", "copy 3 2")
-  expect replay("0 merge 1 2 1, 1 {action}") fails InvalidEvent { reason: `there's no segment "2"` }
-}
-
-test "a copy is unfinished only while it's under repair" {
-  copied = "0 confirm 1, 0 confirm 2, 0 copy 1 3"
-  expect replay("{copied}, 1 visit 3, 5 leave").unfinished.is_empty()
-  expect replay("{copied}, 1 visit 3, 5 edit 3").unfinished == Set.of([Size(2)])
-  expect replay("{copied}, 1 visit 3, 5 edit 3, 6 confirm 3, 7 edit 3").unfinished.is_empty()
-}
-
 test "a glance ends the visit before it, and its time goes to no sentence" {
   log = "0 visit 1, 10 visit 2, 12 visit 3, 15 leave"
   expect charged(log, glance_limit: 2) == "1 drafting 10, 3 drafting 3"
@@ -159,4 +149,14 @@ test "the moment before a split or a merge is a glance if a logged visit or leav
   expect charged("0 visit 2, 1 split 2 12 a b, 1 visit a, 50 edit a, 60 leave", glance_limit: 2)
     == "2 drafting 59"
   expect charged("0 visit 1, 1 merge 1 2 m, 2 leave", glance_limit: 2) == ""
+}
+
+test "events that can't have happened are refused" {
+  expect replay("5 visit 1, 4 suggest 1") fails InvalidEvent {
+    reason: "its time is earlier than the event before it",
+  }
+
+  expect replay("0 copy 1 1") fails InvalidEvent { reason: `segment "1" can't be copied to itself` }
+  action = each("visit 2", "edit 2", "confirm 2", "suggest 2", "copy 2 3", "copy 3 2")
+  expect replay("0 merge 1 2 1, 1 {action}") fails InvalidEvent { reason: `there's no segment "2"` }
 }
