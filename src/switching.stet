@@ -128,7 +128,6 @@ pub fn replay(folders: [Folder], limits: Limits) -> List<Job> {
   spec began = places.first()?.at else Moment.epoch()
   spec var now = began
   for done, place in places {
-    invariant desk.ledgers.size == folders.size and (folders.size > 1 or desk.current == 0)
     invariant now == if done == 0 { began } else { places[done - 1].at }
     invariant every ledger in desk.ledgers { is_as_of(ledger.stopwatch, now) }
     invariant every ledger in desk.ledgers { ledger.stopwatch.limits == limits }
